@@ -1,0 +1,26 @@
+# Notes
+
+## Open questions
+SPEC.md is a short brief. Where it's silent, the program does this, and the owner may want otherwise.
+
+- **Which file format?** Quake's text `.map`, which gives each plane by three points. That includes
+  the Valve 220 and Quake II forms of a face.
+- **Should the cleaned level lose its open-ended blocks?** It keeps them, and the report asks for a
+  repair. One is usually a wall that lost a face, so dropping it could open a hole.
+- **Should it lose its buried blocks?** Only one that's inside a closed block of the same material
+  and the same entity. A rock in a pool stays, and so does a door in a wall.
+- **Does "exactly one is kept" hold between entities?** No, both are kept and reported. Two triggers
+  often have one shape and different jobs.
+- **Does it hold for identical blocks that are buried in a third?** Yes, since the spec makes no
+  exception. So cleaning that level a second time removes the one that was kept.
+- **Does it hold for identical empty blocks?** No. They hold no solid, so both go.
+
+## Rules that must always hold
+1. Every corner that's reported lies on or inside all of its block's planes, in exact fractions.
+2. A plane is removed only if the block's solid stays identical.
+3. Of two identical blocks with the same material, exactly one is kept.
+4. Cleaning never opens a hole. A block goes only if it has no volume, or if a block that stays, of
+   the same entity and material, fills all of its space.
+5. No off-grid corner of the cleaned level is left out of the report.
+6. My entry is never overwritten, and the cleaned level is my entry byte for byte, apart from the
+   blocks and faces that the report says were removed.
