@@ -1,0 +1,120 @@
+// Whole numbers of any size. Most of a level's numbers fit in an Int, but their products may not,
+// so each operation tries an Int first and falls back on a big integer.
+import big
+
+// A number that fits in an Int is always `small`, so `==` compares values.
+pub type Whole = small(Int) | large(Box<big.Integer>)
+
+pub spec fn Whole.value(self) -> Int {
+  match self {
+    :small(n) => n
+    :large(n) => n.value()
+  }
+}
+
+pub fn Whole.new(n: Int) -> Whole {
+  claim result.value() == n
+
+  :small(n)
+}
+
+fn narrowed(take n: big.Integer) -> Whole {
+  claim result.value() == (old n).value()
+
+  if n.to_int() is some(small) { :small(small) } else { :large(Box.of(n)) }
+}
+
+fn Whole.widened(self) -> big.Integer {
+  claim result.value() == @value()
+
+  match self {
+    :small(n) => big.Integer.from_int(n)
+    :large(n) => n.value
+  }
+}
+
+pub fn Whole.plus(self, other: Whole) -> Whole {
+  claim result.value() == @value() + other.value()
+
+  if self is :small(a) and other is :small(b) and a.checked_add(b) is some(n) { return :small(n) }
+  narrowed(@widened().add(other.widened()))
+}
+
+pub fn Whole.minus(self, other: Whole) -> Whole {
+  claim result.value() == @value() - other.value()
+
+  if self is :small(a) and other is :small(b) and a.checked_sub(b) is some(n) { return :small(n) }
+  narrowed(@widened().sub(other.widened()))
+}
+
+pub fn Whole.times(self, other: Whole) -> Whole {
+  claim result.value() == @value() * other.value()
+
+  if self is :small(a) and other is :small(b) and a.checked_mul(b) is some(n) { return :small(n) }
+  narrowed(@widened().mul(other.widened()))
+}
+
+pub fn Whole.negated(self) -> Whole {
+  claim result.value() == -@value()
+
+  Whole(0).minus(self)
+}
+
+// Returns -1, 0 or 1.
+pub fn Whole.sign(self) -> Int {
+  claim result == if @value() < 0 { -1 } else if @value() == 0 { 0 } else { 1 }
+
+  match self {
+    :small(n) => n.sign()
+    :large(n) => n.sign()
+  }
+}
+
+pub fn Whole.is_below(self, other: Whole) -> Bool {
+  claim result == (@value() < other.value())
+
+  if self is :small(a) and other is :small(b) { return a < b }
+  @widened().compare(other.widened()) < 0
+}
+
+// Divides, and rounds down.
+pub fn Whole.floor_div(self, divisor: Whole) -> Whole {
+  require divisor.sign() > 0
+  claim 0 <= @value() - result.value() * divisor.value() < divisor.value()
+
+  if self is :small(a) and divisor is :small(b) { return :small(a.floor_div(b)) }
+  division = @widened().div_rem_floor(divisor.widened()) else panic("the divisor is positive")
+  narrowed(division.quotient)
+}
+
+// Divides by a number that's known to be a factor, and panics if it isn't one.
+pub fn Whole.without_factor(self, factor: Whole) -> Whole {
+  require factor.sign() > 0
+  claim result.value() * factor.value() == @value()
+
+  quotient = @floor_div(factor)
+  if quotient.times(factor).is_below(self) { panic("a factor leaves no remainder") }
+  quotient
+}
+
+// Returns the greatest common divisor, which is positive unless both numbers are 0.
+pub fn Whole.gcd(self, other: Whole) -> Whole {
+  if self is :small(a) and other is :small(b) and min(a, b) > Int.min_value() {
+    return :small(a.gcd(b))
+  }
+
+  narrowed(@widened().magnitude.gcd(other.widened().magnitude).to_integer())
+}
+
+pub Whole is Shown {
+  fn text(self) -> Text { @widened().decimal() }
+}
+
+// Writes a fraction in its lowest terms, as in "-7/2", or just "3" if it's whole.
+pub fn fraction_text(numerator: Whole, denominator: Whole) -> Text {
+  require denominator.sign() > 0
+
+  common = numerator.gcd(denominator)
+  top = numerator.without_factor(common)
+  if common == denominator { "{top}" } else { "{top}/{denominator.without_factor(common)}" }
+}
