@@ -1,0 +1,130 @@
+// Points and planes, in homogeneous coordinates. Each is four whole numbers, so nothing is rounded.
+import ./whole { Whole, fraction_text }
+
+pub data Vector { x: Whole, y: Whole, z: Whole, w: Whole }
+
+// The point (x/w, y/w, z/w). If w is 0, it's the direction (x, y, z): a point that's endlessly far.
+pub type Point = Vector
+
+// One side of a plane. `plane.dot(point)` is negative inside it, 0 on it and positive outside it.
+pub type Plane = Vector
+
+// A Vector for claims, whose numbers have no limit.
+pub spec data Ideal { x: Int, y: Int, z: Int, w: Int }
+
+pub spec fn Vector.ideal(self) -> Ideal {
+  Ideal { x: @x.value(), y: @y.value(), z: @z.value(), w: @w.value() }
+}
+
+pub spec fn Ideal.dot(self, other: Ideal) -> Int {
+  opaque
+
+  @x * other.x + @y * other.y + @z * other.z + @w * other.w
+}
+
+pub spec fn Ideal.blend(self, weight: Int, other: Ideal, other_weight: Int) -> Ideal {
+  opaque
+
+  Ideal {
+    x: @x * weight + other.x * other_weight,
+    y: @y * weight + other.y * other_weight,
+    z: @z * weight + other.z * other_weight,
+    w: @w * weight + other.w * other_weight,
+  }
+}
+
+pub spec fn same_sign(a: Int, b: Int) -> Bool { (a < 0) == (b < 0) and (a > 0) == (b > 0) }
+
+pub proof fn dot_commutes(a: Ideal, b: Ideal) { claim a.dot(b) == b.dot(a) }
+
+pub proof fn dot_of_blend(a: Ideal, s: Int, b: Ideal, t: Int, other: Ideal) {
+  claim a.blend(s, b, t).dot(other) == s * a.dot(other) + t * b.dot(other)
+  claim other.dot(a.blend(s, b, t)) == s * other.dot(a) + t * other.dot(b)
+}
+
+pub fn Vector.new(x: Int, y: Int, z: Int, w: Int) -> Vector {
+  claim result.ideal() == Ideal { x, y, z, w }
+
+  Vector { x: Whole(x), y: Whole(y), z: Whole(z), w: Whole(w) }
+}
+
+pub fn Vector.dot(self, other: Vector) -> Whole {
+  claim result.value() == @ideal().dot(other.ideal())
+
+  @x.times(other.x).plus(@y.times(other.y)).plus(@z.times(other.z)).plus(@w.times(other.w))
+}
+
+// Returns `self * weight + other * other_weight`.
+pub fn Vector.blend(self, weight: Whole, other: Vector, other_weight: Whole) -> Vector {
+  claim result.ideal() == @ideal().blend(weight.value(), other.ideal(), other_weight.value())
+
+  Vector {
+    x: @x.times(weight).plus(other.x.times(other_weight)),
+    y: @y.times(weight).plus(other.y.times(other_weight)),
+    z: @z.times(weight).plus(other.z.times(other_weight)),
+    w: @w.times(weight).plus(other.w.times(other_weight)),
+  }
+}
+
+// Returns the other side of a plane, or the opposite of a direction.
+pub fn Vector.flipped(self) -> Vector {
+  claim every other: Ideal { result.ideal().dot(other) == -@ideal().dot(other) }
+
+  Vector { x: @x.negated(), y: @y.negated(), z: @z.negated(), w: @w.negated() }
+}
+
+pub fn Vector.is_zero(self) -> Bool {
+  claim result == (@ideal() == Ideal { x: 0, y: 0, z: 0, w: 0 })
+
+  @x.sign() == 0 and @y.sign() == 0 and @z.sign() == 0 and @w.sign() == 0
+}
+
+// Returns the same point or plane in its lowest terms, which `==` can compare.
+pub fn Vector.reduced(self) -> Vector {
+  claim every other: Ideal { same_sign(other.dot(result.ideal()), other.dot(@ideal())) }
+  claim same_sign(result.w.value(), @w.value())
+
+  if @is_zero() { return self }
+  factor = @x.gcd(@y).gcd(@z).gcd(@w)
+  lowest = Vector {
+    x: @x.without_factor(factor),
+    y: @y.without_factor(factor),
+    z: @z.without_factor(factor),
+    w: @w.without_factor(factor),
+  }
+
+  prove every other: Ideal { same_sign(other.dot(lowest.ideal()), other.dot(@ideal())) } by {
+    prove @ideal() == lowest.ideal().blend(factor.value(), other, 0)
+    dot_of_blend(lowest.ideal(), factor.value(), other, 0, other)
+  }
+
+  lowest
+}
+
+// Returns the direction that's at right angles to both, by the right-hand rule. It ignores w.
+pub fn Vector.cross(self, other: Vector) -> Vector {
+  Vector {
+    x: @y.times(other.z).minus(@z.times(other.y)),
+    y: @z.times(other.x).minus(@x.times(other.z)),
+    z: @x.times(other.y).minus(@y.times(other.x)),
+    w: Whole(0),
+  }
+}
+
+// Returns the plane through three points, which run clockwise when they're seen from outside. If
+// they're in a line it's all zeros, which leaves no point outside.
+pub fn plane_through(a: [Int; 3], b: [Int; 3], c: [Int; 3]) -> Plane {
+  middle = Vector(b[0], b[1], b[2], 1)
+  to_first = Vector(a[0], a[1], a[2], 1).blend(Whole(1), middle, Whole(-1))
+  to_last = Vector(c[0], c[1], c[2], 1).blend(Whole(1), middle, Whole(-1))
+  normal = to_first.cross(to_last)
+  Vector { ..normal, w: normal.dot(middle).negated() }.reduced()
+}
+
+// Writes a point as in "(64/3, 0, -8)".
+pub fn point_text(point: Point) -> Text {
+  require point.w.sign() > 0
+
+  parts = [point.x, point.y, point.z].map(part => fraction_text(part, point.w))
+  "({parts.join(", ")})"
+}
