@@ -1,0 +1,189 @@
+// Reads a level in Quake's .map format. It's read as bytes, since old levels aren't UTF-8.
+//
+//     {
+//     "classname" "worldspawn"
+//     {
+//     ( 0 0 16 ) ( 0 1 16 ) ( 1 0 16 ) stone 0 0 0 1 1
+//     ...
+//     }
+//     }
+import ./space { Plane, plane_through }
+
+// Where something is written in the file. `line` is the one that it starts on.
+pub data Span { start: Size, end: Size, line: Int }
+
+// A texture's name in lower case, and Quake II's flags, which can make it water or a ladder.
+pub data Material { name: List<u8>, flags: List<Text> = [] }
+
+pub data Face { plane: Plane, material: Material, span: Span }
+
+// Entities, and each one's blocks, are numbered from 0, as level editors number them.
+pub data Block { entity: Size, number: Size, faces: List<Face>, span: Span }
+
+pub table Mistake | message: Str {
+  no_entity       | "expected \{ to start an entity"
+  in_entity       | "expected a \"key\", a block or the } that ends the entity"
+  no_value        | "expected a \"value\" after the key"
+  open_quote      | "this quote is never closed"
+  in_block        | "expected a face's three points or the } that ends the block"
+  no_point        | "expected a point, such as ( 0 64 -16 )"
+  not_whole       | "a coordinate isn't a whole number"
+  too_large       | "a coordinate doesn't fit in 64 bits"
+  no_material     | "expected a material after the three points"
+  bad_alignment   | "expected only numbers after the material"
+}
+
+pub data Unreadable { line: Int, mistake: Mistake }
+
+pub fn parse(text: [u8]) -> List<Block> {
+  var reader = Reader { text }, blocks = List<Block>(), entity: Size = 0
+  if text.starts_with(byte_order_mark) { reader.at = byte_order_mark.size }
+  loop {
+    reader.expect_byte('{', :no_entity)
+    blocks.append(reader.entity_blocks(entity))
+    if reader.next_byte() is none { return blocks }
+    entity += 1
+  }
+}
+
+const byte_order_mark: [u8; 3] = [0xef, 0xbb, 0xbf]
+
+type Reader { text: [u8], at: Size = 0, line: Int = 1 }
+
+fn Reader.entity_blocks(edit self, entity: Size) -> List<Block> {
+  var blocks = List<Block>()
+  while not @eat('}') {
+    if @next_byte() == '{' {
+      blocks.push(@block(entity, blocks.size))
+    } else {
+      _ = @quoted(:in_entity)
+      _ = @quoted(:no_value)
+    }
+  }
+
+  blocks
+}
+
+fn Reader.block(edit self, entity: Size, number: Size) -> Block {
+  (start, line) = (@at, @line)
+  @expect_byte('{', :in_entity)
+  var faces = List<Face>()
+  while @next_byte() == '(' { faces.push(@face()) }
+  @expect_byte('}', :in_block)
+  Block { entity, number, faces, span: Span { start, end: @at, line } }
+}
+
+fn Reader.face(edit self) -> Face {
+  (start, line) = (@at, @line)
+  plane = plane_through(@point(), @point(), @point())
+  name = @material_name()
+  var end = @at, numbers = List<F64>(), alignment_size = 5
+  while @next_byte() is some(byte) and byte is not '(' | '}' {
+    if @eat('[') or @eat(']') {
+      alignment_size = 11  // Valve 220 has two axes in brackets, in place of two offsets.
+    } else {
+      numbers.push(@number_word().to_float() else fail @error(:bad_alignment))
+    }
+
+    end = @at
+  }
+
+  var flags = numbers.split_off(min(alignment_size, numbers.size))
+  while flags.last() == 0.0 { _ = flags.pop() }  // Editors may leave out flags that are 0.
+  material = Material { name, flags: flags.map(flag => "{flag}") }
+  Face { plane, material, span: Span { start, end, line } }
+}
+
+fn Reader.point(edit self) -> [Int; 3] {
+  @expect_byte('(', :no_point)
+  point = [@coordinate(), @coordinate(), @coordinate()]
+  @expect_byte(')', :no_point)
+  point
+}
+
+// Some editors write a whole number as 64.000000.
+fn Reader.coordinate(edit self) -> Int {
+  word = @number_word()
+  if word.is_empty() { fail @error(:no_point) }
+  (whole, fraction) = word.cut('.')
+  digits = whole.strip_prefix("-") else whole.strip_prefix("+") else whole
+  if digits.is_empty() or not digits.all(byte => byte.is_digit()) { fail @error(:not_whole) }
+  if fraction is some(places) and places.any(byte => byte != '0') { fail @error(:not_whole) }
+  whole.to_int() else fail @error(:too_large)
+}
+
+// A name may have any character but a space, as "{fence" and "*water" do.
+fn Reader.material_name(edit self) -> List<u8> {
+  line = @line
+  first = @next_byte()
+  if @line != line or first is none | some('(' | '}') {
+    fail Unreadable { line, mistake: :no_material }
+  }
+
+  if first == '"' { return @quoted(:no_material).lower_ascii() }
+  start = @at
+  while @text.get(@at) is some(byte) and not is_blank(byte) { @at += 1 }
+  @text[start..@at].lower_ascii()
+}
+
+fn Reader.number_word(edit self) -> List<u8> {
+  _ = @next_byte()
+  start = @at
+  while @text.get(@at) is some(byte) and not ends_number(byte) { @at += 1 }
+  copy @text[start..@at]
+}
+
+fn Reader.quoted(edit self, if_missing: Mistake) -> List<u8> {
+  @expect_byte('"', if_missing)
+  rest = @text[@at..]
+  size = closing_quote(rest) else fail @error(:open_quote)
+  @line += rest[..size].count(byte => byte == '\n')
+  @at += size + 1
+  copy rest[..size]
+}
+
+// A backslash escapes a quote, unless that's the last one on its line, as in "c:\quake\".
+fn closing_quote(text: [u8]) -> Size? {
+  var at = try text.find('"')
+  while text[..at].ends_with("\\") {
+    rest = text[at + 1..]
+    gap = rest.find_where(byte => byte is '"' | '\n') else break
+    if rest[gap] == '\n' { break }
+    at += 1 + gap
+  }
+
+  at
+}
+
+// Skips spaces and comments, and returns the byte that's next.
+fn Reader.next_byte(edit self) -> u8? {
+  loop {
+    byte = try @text.get(@at)
+    if @text[@at..].starts_with("//") {
+      @at += @text[@at..].find_or_end('\n')
+    } else if is_blank(byte) {
+      if byte == '\n' { @line += 1 }
+      @at += 1
+    } else {
+      return byte
+    }
+  }
+}
+
+fn Reader.eat(edit self, byte: u8) -> Bool {
+  if @next_byte() != byte { return false }
+  @at += 1
+  true
+}
+
+fn Reader.expect_byte(edit self, byte: u8, if_missing: Mistake) {
+  if not @eat(byte) { fail @error(if_missing) }
+}
+
+fn Reader.error(self, mistake: Mistake) -> Unreadable { Unreadable { line: @line, mistake } }
+
+fn is_blank(byte: u8) -> Bool { byte <= ' ' }
+
+fn ends_number(byte: u8) -> Bool {
+  is_blank(byte) or byte is '(' | ')' | '[' | ']' | '{' | '}' | '/'
+}

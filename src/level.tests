@@ -1,0 +1,81 @@
+import ./space { Vector }
+
+const top = "( 0 0 16 ) ( 0 1 16 ) ( 1 0 16 )"
+
+// Reads a level whose one face is on line 3.
+fn read_face(text: [u8]) -> Face { parse(concat(["\{\n\{\n", text, "\n}\n}"]))[0].faces[0] }
+
+test "blocks are numbered within their entities, and know where they're written" {
+  text = """
+    // Game: Quake
+    \{
+    "classname" "worldspawn"
+    \{
+    {top} stone 0 0 0 1 1 // the top
+    }
+    \{ }
+    }
+    \{ "classname" "light" }
+    \{ \{ {top} wood 0 0 0 1 1} }
+    """
+  blocks = parse(text)
+  expect blocks.map(block => (block.entity, block.number, block.span.line))
+    == [(0, 0, 4), (0, 1, 7), (2, 0, 10)]
+  face = blocks[0].faces[0]
+  expect face.plane == Vector(0, 0, 1, -16) and face.span.line == 5
+  expect text[face.span.start..face.span.end] == "{top} stone 0 0 0 1 1"
+  expect text[blocks[1].span.start..blocks[1].span.end] == "\{ }"
+}
+
+test "a material doesn't depend on case, alignment or the face's format" {
+  rest = each(
+    "stone",
+    "STONE 8 -8 90 0.5 1e-05",
+    "\"stone\" 0 0 0 1 1 0 0 0",
+    "stone [ 1 0 0 3 ] [0 -1 0 4] 0 1 1",
+  )
+  expect read_face("{top} {rest}").material == Material { name: "stone".bytes }
+}
+
+test "flags are part of a material" {
+  rest = each("0 0 0 1 1 32 8 0", "[ 1 0 0 0 ] [ 0 1 0 0 ] 0 1 1 32 8 0")
+  expect read_face("{top} e1u1/water {rest}").material.flags == ["32", "8"]
+}
+
+test "a material's name may have a brace, or bytes that aren't UTF-8" {
+  expect read_face("{top} \{fence 0 0 0 1 1").material.name == "\{fence".bytes
+  expect read_face(concat([top, " ", [0xe9], " 0 0 0 1 1"])).material.name == [0xe9]
+}
+
+test "a coordinate may have a fraction of zeros" {
+  expect read_face("(-0 0 16.000)(0 1 16.)(+1 0 16) stone").plane == Vector(0, 0, 1, -16)
+}
+
+test "a value may hold braces, slashes, quotes and line breaks" {
+  value = each(`{ // }`, `say \"hi\" }`, `c:\quake\`, "two\nlines")
+  blocks = parse("\u{feff}\{\r\n\"message\" \"{value}\"\r\n\{ }\r\n}\r\n")
+  expect blocks.map(block => block.span.line) == [3 + value.count("\n")]
+}
+
+test "a bad face is refused, with its line" {
+  (text, mistake) = each(
+    ("( 0 0 0.5 ) ( 0 1 0 ) ( 1 0 0 ) stone", Mistake.not_whole),
+    ("( 0 0 1e3 ) ( 0 1 0 ) ( 1 0 0 ) stone", Mistake.not_whole),
+    ("( 0 0 9223372036854775808 ) ( 0 1 0 ) ( 1 0 0 ) stone", Mistake.too_large),
+    ("( 0 0 ) ( 0 1 0 ) ( 1 0 0 ) stone", Mistake.no_point),
+    ("( 0 0 0 ) ( 0 1 0 ) stone", Mistake.no_point),
+    ("( 0 0 0 ) ( 0 1 0 ) ( 1 0 0 )", Mistake.no_material),
+    ("( 0 0 0 ) ( 0 1 0 ) ( 1 0 0 ) old stone", Mistake.bad_alignment),
+    ("patchDef2", Mistake.in_block),
+  )
+  expect read_face(text) fails Unreadable(found) and found == Unreadable { line: 3, mistake }
+}
+
+test "a file that's empty or cut short is refused" {
+  expect parse("") fails Unreadable { line: 1, mistake: :no_entity }
+  expect parse("\{\n") fails Unreadable { line: 2, mistake: :in_entity }
+  expect parse("\{ \"a\" }") fails Unreadable { line: 1, mistake: :no_value }
+  expect parse("\{ \"a\" \"b }") fails Unreadable { line: 1, mistake: :open_quote }
+  expect parse("\{ \{ {top} stone 0 0") fails Unreadable { line: 1, mistake: :in_block }
+  expect parse("\{ }\n}") fails Unreadable { line: 2, mistake: :no_entity }
+}
