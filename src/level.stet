@@ -20,6 +20,8 @@ pub data Face { plane: Plane, material: Material, span: Span }
 // Entities, and each one's blocks, are numbered from 0, as level editors number them.
 pub data Block { entity: Size, number: Size, faces: List<Face>, span: Span }
 
+pub fn planes_of(faces: [Face]) -> List<Plane> { faces.map(face => face.plane) }
+
 pub table Mistake | message: Str {
   no_entity       | "expected \{ to start an entity"
   in_entity       | "expected a \"key\", a block or the } that ends the entity"

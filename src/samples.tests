@@ -1,4 +1,5 @@
 // Blocks that several modules' tests use.
+import ./level { Face, Material, Span }
 import ./space { Plane, Vector }
 
 pub fn box(low: [Int; 3], high: [Int; 3]) -> List<Plane> {
@@ -13,3 +14,12 @@ pub fn box(low: [Int; 3], high: [Int; 3]) -> List<Plane> {
 }
 
 pub fn cube(low: Int, high: Int) -> List<Plane> { box([low; 3], [high; 3]) }
+
+// Makes a face of each plane, and gives it its position as its line.
+pub fn faces_of(planes: [Plane], material: Str = "stone") -> List<Face> {
+  List.filled_by(planes.size, line => Face {
+    plane: planes[line],
+    material: Material { name: material.bytes },
+    span: Span { start: 0, end: 0, line },
+  })
+}

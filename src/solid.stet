@@ -1,5 +1,4 @@
-// Decides what a block's planes enclose, which of them matter, and whether it's inside another.
-import ./level { Face }
+// Decides what a block's planes enclose.
 import ./search { holds, point_outside, stays_within }
 import ./space { Ideal, Plane, Point, Vector }
 import ./whole { Whole }
