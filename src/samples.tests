@@ -1,5 +1,5 @@
 // Blocks that several modules' tests use.
-import ./level { Face, Material, Span }
+import ./level { Block, Face, Material, Span }
 import ./space { Plane, Vector }
 
 pub fn box(low: [Int; 3], high: [Int; 3]) -> List<Plane> {
@@ -22,4 +22,13 @@ pub fn faces_of(planes: [Plane], material: Str = "stone") -> List<Face> {
     material: Material { name: material.bytes },
     span: Span { start: 0, end: 0, line },
   })
+}
+
+pub fn block_of(planes: [Plane], material: Str = "stone", entity: Size = 0) -> Block {
+  Block {
+    entity,
+    number: 0,
+    faces: faces_of(planes, material),
+    span: Span { start: 0, end: 0, line: 0 },
+  }
 }

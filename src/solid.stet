@@ -9,6 +9,8 @@ pub type Kind =
   | open_ended  // The solid goes on forever in some direction.
   | closed
 
+pub fn Kind.has_volume(self) -> Bool { self is :open_ended | :closed }
+
 pub spec fn has_points(planes: [Plane]) -> Bool {
   any point: Ideal { point.w > 0 and holds(planes, point) }
 }
@@ -30,7 +32,7 @@ pub spec fn has_open_end(planes: [Plane]) -> Bool {
 
 pub fn kind_of(planes: [Plane]) -> Kind {
   claim (result is :empty) == not has_points(planes)
-  claim (result is :open_ended | :closed) == has_volume(planes)
+  claim result.has_volume() == has_volume(planes)
   claim if has_volume(planes) { (result is :open_ended) == has_open_end(planes) }
 
   finite = Vector(0, 0, 0, 1)

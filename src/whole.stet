@@ -87,6 +87,13 @@ pub fn Whole.floor_div(self, divisor: Whole) -> Whole {
   narrowed(division.quotient)
 }
 
+pub fn Whole.is_multiple_of(self, factor: Whole) -> Bool {
+  require factor.sign() > 0
+  claim result == (@value() % factor.value() == 0)
+
+  not @floor_div(factor).times(factor).is_below(self)
+}
+
 // Divides by a number that's known to be a factor, and panics if it isn't one.
 pub fn Whole.without_factor(self, factor: Whole) -> Whole {
   require factor.sign() > 0

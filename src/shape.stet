@@ -1,0 +1,64 @@
+// All that can be learned from one block alone.
+import ./level { Block, Face }
+import ./outline { Outline }
+import ./solid { Kind }
+import ./space { Ideal, Point }
+import ./trim { encloses }
+import ./whole { Whole }
+
+// A block that has no volume has no corners, and its faces are neither needed nor useless.
+pub type Shape {
+  pub readonly block: Block,
+  pub readonly kind: Kind,
+  pub readonly needed: List<Face> = [],
+  pub readonly useless: List<Face> = [],
+  pub readonly outline: Outline = Outline { corners: [], faces: [] },  // Of the needed faces.
+}
+  // Each corner is on or inside all of the block's planes, including the useless ones.
+  claim every corner in @outline.corners {
+    corner.w.value() > 0 and encloses(@block.faces, corner.ideal())
+  }
+  claim @kind.has_volume() == solid.has_volume(level.planes_of(@block.faces))
+  // The solid is the same without the useless faces.
+  claim if @kind.has_volume() {
+    is_permutation(@needed + @useless, @block.faces)
+      and every point: Ideal { encloses(@needed, point) == encloses(@block.faces, point) }
+  }
+
+pub fn Shape.new(block: Block) -> Shape {
+  claim result.block == block
+
+  kind = solid.kind_of(level.planes_of(block.faces))
+  if not kind.has_volume() { return Shape { block, kind } }
+  trim.Trimmed { needed, useless } = trim.trim(block.faces)
+  Shape { block, kind, outline: outline.outline_of(level.planes_of(needed)), needed, useless }
+}
+
+// The distance between grid points.
+pub type Grid = Int where it >= 1, "has to be 1 or more"
+
+pub fn Shape.off_grid_corners(self, grid: Grid) -> List<Point> {
+  claim every corner in result {
+    @outline.corners.has(corner) and not is_grid_point(corner, grid)
+  }
+
+  claim every corner in @outline.corners { is_grid_point(corner, grid) or result.has(corner) }
+
+  @outline.corners.filter(corner => not is_on_grid(corner, grid))
+}
+
+spec fn is_grid_point(point: Point, grid: Grid) -> Bool {
+  step = point.w.value() * grid
+  step > 0
+    and point.x.value() % step == 0
+    and point.y.value() % step == 0
+    and point.z.value() % step == 0
+}
+
+fn is_on_grid(point: Point, grid: Grid) -> Bool {
+  require point.w.sign() > 0
+  claim result == is_grid_point(point, grid)
+
+  step = point.w.times(Whole(grid))
+  point.x.is_multiple_of(step) and point.y.is_multiple_of(step) and point.z.is_multiple_of(step)
+}
