@@ -101,6 +101,12 @@ pub fn Vector.reduced(self) -> Vector {
   lowest
 }
 
+// An order in which to sort planes. It has no meaning in space.
+pub fn Vector.sorts_before(self, other: Vector) -> Bool {
+  gap = @blend(Whole(1), other, Whole(-1))
+  (gap.x.sign(), gap.y.sign(), gap.z.sign(), gap.w.sign()) < (0, 0, 0, 0)
+}
+
 // Returns the direction that's at right angles to both, by the right-hand rule. It ignores w.
 pub fn Vector.cross(self, other: Vector) -> Vector {
   Vector {
