@@ -1,0 +1,29 @@
+import ./space { Vector }
+
+type Spot = Int where -3 <= it <= 3
+data Pair { a: [Spot; 3], b: [Spot; 3] }
+
+fn Pair.bounds(self) -> Bounds? {
+  bounds_of([Vector(@a[0], @a[1], @a[2], 1), Vector(@b[0], @b[1], @b[2], 1)])
+}
+
+fn Pair.holds(self, point: [Spot; 3]) -> Bool {
+  [0, 1, 2].all(axis => min(@a[axis], @b[axis]) <= point[axis] <= max(@a[axis], @b[axis]))
+}
+
+test "the tree finds just the boxes that a look at each would" (pairs: List<Pair>) {
+  tree = BoxTree(pairs.map(pair => pair.bounds()))
+  for inner in pairs {
+    bounds = inner.bounds() else panic("two points have bounds")
+    for at, outer in pairs {
+      found = tree.find_around(bounds, item => item == at)
+      expect (found == at) == (outer.holds(inner.a) and outer.holds(inner.b))
+    }
+  }
+}
+
+test "fractions are rounded down, and a block with no corners has no bounds" {
+  cell = [Whole(-1), Whole(0), Whole(1)]
+  expect bounds_of([Vector(-1, 1, 3, 2)]) == Bounds { low: cell, high: cell }
+  expect bounds_of([]) is none
+}
