@@ -77,17 +77,19 @@ fn grouped(take leaves: List<Node>) -> Node {
   Node { bounds, contents: :halves(BoxTree { nodes: [grouped(leaves), grouped(upper)] }) }
 }
 
-// Returns one of the items whose box is around `inner` and that `accepts`, if there are any.
-pub fn BoxTree.find_around(self, inner: Bounds, accepts: pure fn(Size) -> Bool) -> Size? {
-  claim if result is some(item) { accepts(item) }
+// Returns the items whose boxes are around `inner`.
+pub fn BoxTree.around(self, inner: Bounds) -> List<Size> {
+  var items = List<Size>()
+  @collect_around(inner, edit items)
+  items
+}
 
+fn BoxTree.collect_around(self, inner: Bounds, edit items: List<Size>) {
   for node in @nodes {
     if not node.bounds.is_around(inner) { continue }
     match node.contents {
-      :item(item) => if accepts(item) { return item }
-      :halves(tree) => if tree.find_around(inner, accepts) is some(item) { return item }
+      :item(item) => items.push(item)
+      :halves(tree) => tree.collect_around(inner, edit items)
     }
   }
-
-  none
 }

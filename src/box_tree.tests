@@ -16,8 +16,7 @@ test "the tree finds just the boxes that a look at each would" (pairs: List<Pair
   for inner in pairs {
     bounds = inner.bounds() else panic("two points have bounds")
     for at, outer in pairs {
-      found = tree.find_around(bounds, item => item == at)
-      expect (found == at) == (outer.holds(inner.a) and outer.holds(inner.b))
+      expect tree.around(bounds).has(at) == (outer.holds(inner.a) and outer.holds(inner.b))
     }
   }
 }

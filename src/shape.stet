@@ -1,6 +1,7 @@
 // All that can be learned from one block alone.
 import ./level { Block, Face }
 import ./outline { Outline }
+import ./search
 import ./solid { Kind }
 import ./space { Ideal, Point }
 import ./trim { encloses }
@@ -32,6 +33,29 @@ pub fn Shape.new(block: Block) -> Shape {
   if not kind.has_volume() { return Shape { block, kind } }
   trim.Trimmed { needed, useless } = trim.trim(block.faces)
   Shape { block, kind, outline: outline.outline_of(level.planes_of(needed)), needed, useless }
+}
+
+// True if every point of this block is one of the other's too.
+pub spec fn Shape.is_within(self, outer: Shape) -> Bool {
+  opaque
+
+  every point: Ideal {
+    if encloses(@block.faces, point) { encloses(outer.block.faces, point) }
+  }
+}
+
+pub fn Shape.fills(self, inner: Shape) -> Bool {
+  require @kind.has_volume(), inner.kind.has_volume()
+  claim result == inner.is_within(self)
+
+  // Nearly every answer is no, and a corner shows that much sooner than a search does.
+  for corner in inner.outline.corners {
+    if @needed.any(face => face.plane.dot(corner).sign() > 0) { return false }
+  }
+
+  planes = level.planes_of(inner.needed)
+  prove every point: Ideal { search.holds(planes, point) == encloses(inner.needed, point) }
+  @needed.all(face => search.point_outside(planes, face.plane) is none)
 }
 
 // The distance between grid points.
