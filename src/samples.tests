@@ -32,3 +32,25 @@ pub fn block_of(planes: [Plane], material: Str = "stone", entity: Size = 0) -> B
     span: Span { start: 0, end: 0, line: 0 },
   }
 }
+
+// The lines of a box's six faces, as an editor would write them.
+pub fn box_lines(low: [Int; 3], high: [Int; 3], material: Str = "stone") -> List<Text> {
+  ([a, b, c], [x, y, z]) = (low, high)
+  [
+    "( {a} 0 0 ) ( {a} 1 0 ) ( {a} 0 1 )",
+    "( {x} 0 0 ) ( {x} 0 1 ) ( {x} 1 0 )",
+    "( 0 {b} 0 ) ( 0 {b} 1 ) ( 1 {b} 0 )",
+    "( 0 {y} 0 ) ( 1 {y} 0 ) ( 0 {y} 1 )",
+    "( 0 0 {c} ) ( 1 0 {c} ) ( 0 1 {c} )",
+    "( 0 0 {z} ) ( 0 1 {z} ) ( 1 0 {z} )",
+  ].map(points => "{points} {material} 0 0 0 1 1\n")
+}
+
+pub fn cube_lines(low: Int, high: Int, material: Str = "stone") -> List<Text> {
+  box_lines([low; 3], [high; 3], material)
+}
+
+pub fn braced(parts: [Text]) -> Text { "\{\n{parts.join("")}}\n" }
+
+// An entity's text, given the lines of each of its blocks.
+pub fn entity_text(blocks: [List<Text>]) -> Text { braced(blocks.map(lines => braced(lines))) }
