@@ -1,0 +1,93 @@
+import ./samples { cube_lines, entity_text }
+
+fn report(text: Str, style: Style = Style {}) -> Report { report_on(entry.check(text), style) }
+
+test "a sound level has no problems" {
+  expect report(entity_text([cube_lines(0, 8)]))
+    == Report { summary: "kept 1 of 1 block; found no problems", details: "", has_problems: false }
+}
+
+test "a block that goes is told why, and its corners don't count" {
+  blocks = [cube_lines(0, 8), cube_lines(0, 8), cube_lines(1, 3), cube_lines(5, 5)]
+  found = report(entity_text(blocks) + entity_text([cube_lines(8, 0)]), Style { grid: 8 })
+  expect found.summary
+    == "kept 1 of 5 blocks; found 2 empty blocks, 1 duplicate block, 1 buried block"
+  expect found.details == """
+
+    entity 0, block 1 (line 10)
+      removed: identical to entity 0, block 0 (line 2)
+
+    entity 0, block 2 (line 18)
+      removed: buried in entity 0, block 0 (line 2)
+
+    entity 0, block 3 (line 26)
+      removed: empty, since it has no thickness
+
+    entity 1, block 0 (line 36)
+      removed: empty, since no point is inside all of its planes
+
+    entity 1 has no blocks left
+
+    """
+}
+
+test "a buried block that stays is told why" {
+  (outer, inner) = (cube_lines(0, 8), cube_lines(2, 4))
+  (text, remark) = each(
+    (
+      entity_text([outer]) + entity_text([inner]),
+      "buried in entity 0, block 0 (line 2): kept, since that's in another entity",
+    ),
+    (
+      entity_text([outer, inner, inner]),
+      "buried in entity 0, block 0 (line 2): kept, since one of a set of identical blocks always is",
+    ),
+    (
+      entity_text([outer, cube_lines(0, 8, "wood")]),
+      "the same shape as entity 0, block 0 (line 2): kept, since they aren't all of one material",
+    ),
+  )
+  expect report(text).details.lines().has("  {remark}")
+}
+
+test "an open-ended block's useless faces and off-grid corners are listed too" {
+  extra: List<Text> = [
+    "( 0 0 0 ) ( 1 1 1 ) ( 2 2 2 ) wood\n",
+    "( 0 5 5 ) ( 0 9 5 ) ( 0 5 9 ) wood\n",
+    "( 9 0 0 ) ( 9 0 1 ) ( 9 1 0 ) \u{7f}wood\n",
+    "( 6 8 0 ) ( 8 7 -2 ) ( 8 8 1 ) wood\n",
+  ]
+  found = report(entity_text([cube_lines(0, 8)[..5] + extra]))
+  expect found.summary
+    == "kept 1 of 1 block; found 1 open-ended block, 3 useless faces, 1 off-grid corner"
+  expect found.details == """
+
+    entity 0, block 0 (line 2)
+      open-ended: kept, but it needs closing
+      removed the wood face on line 8: its three points are in a line
+      removed the wood face on line 9: it repeats the plane on line 3
+      removed the \u{fffd}wood face on line 10: it cuts nothing off
+      off-grid corner (8, 23/3, 0)
+
+    """
+}
+
+test "every corner and face can be listed" {
+  sides = cube_lines(0, 8)
+  text = entity_text([[sides[0], sides[2], sides[4], "( 0 0 3 ) ( 0 2 0 ) ( 1 0 0 ) wood\n"]])
+  found = report(text, Style { lists_corners: true })
+  expect not found.has_problems
+  expect found.details == """
+
+    entity 0, block 0 (line 2)
+      corner 0: (0, 0, 0)
+      corner 1: (0, 0, 3)
+      corner 2: (0, 2, 0)
+      corner 3: (1, 0, 0)
+      stone face on line 3: corners 0 2 1
+      stone face on line 4: corners 0 1 3
+      stone face on line 5: corners 0 3 2
+      wood face on line 6: corners 1 2 3
+
+    """
+}
