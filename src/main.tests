@@ -1,0 +1,92 @@
+// These tests run the real main on a simulated machine.
+import server/scenarios { CommandResult, read_file, run_command, write_file }
+import ./samples { cube_lines, entity_text }
+
+fn sound() -> Text { entity_text([cube_lines(0, 8)]) }
+
+fn doubled() -> Text { entity_text([cube_lines(0, 8), cube_lines(0, 8)]) }
+
+fn with_tool(scene: fn()) {
+  scenarios.run(main, autostart: false, () => {
+    write_file("sound.map", sound())
+    write_file("in/doubled.MAP", doubled())
+    scene()
+  })
+}
+
+test "a sound entry exits with 0" with scenarios {
+  with_tool(() => {
+    headline = "sound.map: kept 1 of 1 block; found no problems\n"
+    expect run_command("sound.map --out out") == CommandResult { stdout: headline }
+    expect read_file("out/sound.report.txt") == "{headline}grid: 1\n"
+    expect read_file("out/sound.clean.map") == sound()
+  })
+}
+
+test "each entry gets a report and a cleaned level, and a problem exits with 1" with scenarios {
+  with_tool(() => {
+    stdout = """
+      doubled.MAP: kept 1 of 2 blocks; found 1 duplicate block
+      sound.map: kept 1 of 1 block; found no problems
+
+      """
+    expect run_command("in/doubled.MAP sound.map -o .") == CommandResult { exit_code: 1, stdout }
+    expect read_file("doubled.clean.map") == sound()
+    expect read_file("doubled.report.txt")?.contains("removed: identical to entity 0") == true
+    expect read_file("in/doubled.MAP") == doubled()
+  })
+}
+
+test "the options reach the report" with scenarios {
+  with_tool(() => {
+    expect run_command("sound.map -o out --grid 16 --corners").exit_code == 1
+    lines = (read_file("out/sound.report.txt") else "").lines().map(line => copy line)
+    expect lines[..2] == ["sound.map: kept 1 of 1 block; found 7 off-grid corners", "grid: 16"]
+    expect lines.has("  corner 7: (8, 8, 8)")
+  })
+}
+
+test "a bad entry loses its old results, and doesn't stop the others" with scenarios {
+  with_tool(() => {
+    _ = run_command("in/doubled.MAP -o out")
+    write_file("in/doubled.MAP", doubled().replace("( 8 0 0 )", "( 8.5 0 0 )"))
+    reason = "in/doubled.MAP: line 4: a coordinate isn't a whole number\n"
+    expect run_command("in/doubled.MAP lost.map sound.map -o out") == CommandResult {
+      exit_code: 2,
+      stdout: "sound.map: kept 1 of 1 block; found no problems\n",
+      stderr: "brushcheck: {reason}brushcheck: lost.map: no such file or folder\n",
+    }
+
+    expect read_file("out/doubled.report.txt") == "not checked: {reason}"
+    expect read_file("out/doubled.clean.map") is none
+  })
+}
+
+test "entries that would share a report are refused" with scenarios {
+  with_tool(() => {
+    write_file("in/Sound.map", sound())
+    stderr = "brushcheck: sound.map and in/Sound.map would share a report, so rename one\n"
+    expect run_command("sound.map in/Sound.map -o out") == CommandResult { exit_code: 2, stderr }
+    expect read_file("out/sound.report.txt") is none
+  })
+}
+
+test "an entry is never overwritten" with scenarios {
+  name = each("sound.clean.map", "sound.report.txt")
+  with_tool(() => {
+    write_file("in/{name}", doubled())
+    stderr = "brushcheck: in/{name} would be overwritten, so choose another --out\n"
+    expect run_command("sound.map in/{name} -o ./in") == CommandResult { exit_code: 2, stderr }
+    expect read_file("in/{name}") == doubled()
+  })
+}
+
+test "a wrong command line exits with 2" with scenarios {
+  with_tool(() => {
+    for arguments in ["sound.map", "-o out", "sound.map -o out -g 0", "sound.map -o sound.map"] {
+      expect run_command(arguments).exit_code == 2
+    }
+
+    expect read_file("sound.map") == sound()
+  })
+}
