@@ -37,7 +37,12 @@ pub fn Whole.plus(self, other: Whole) -> Whole {
   claim result.value() == @value() + other.value()
 
   if self is :small(a) and other is :small(b) and a.checked_add(b) is some(n) { return :small(n) }
-  narrowed(@widened().add(other.widened()))
+  match (self, other) {
+    (:large(a), :large(b)) => narrowed(a.add(b))
+    (:large(a), :small(b)) => narrowed(a.add_int(b))
+    (:small(a), :large(b)) => narrowed(b.add_int(a))
+    (:small(a), :small(b)) => narrowed(big.Integer.from_i128(i128(a) + b))
+  }
 }
 
 pub fn Whole.minus(self, other: Whole) -> Whole {
@@ -51,7 +56,13 @@ pub fn Whole.times(self, other: Whole) -> Whole {
   claim result.value() == @value() * other.value()
 
   if self is :small(a) and other is :small(b) and a.checked_mul(b) is some(n) { return :small(n) }
-  narrowed(@widened().mul(other.widened()))
+  match (self, other) {
+    (:small(0), _) | (_, :small(0)) => :small(0)
+    (:large(a), :large(b)) => narrowed(a.mul(b))
+    (:large(a), :small(b)) => narrowed(a.mul_int(b))
+    (:small(a), :large(b)) => narrowed(b.mul_int(a))
+    (:small(a), :small(b)) => narrowed(big.Integer.from_i128(i128(a) * b))
+  }
 }
 
 pub fn Whole.negated(self) -> Whole {
