@@ -33,6 +33,17 @@ pub spec fn Ideal.blend(self, weight: Int, other: Ideal, other_weight: Int) -> I
   }
 }
 
+pub spec fn Ideal.cross(self, other: Ideal) -> Ideal {
+  opaque
+
+  Ideal {
+    x: @y * other.z - @z * other.y,
+    y: @z * other.x - @x * other.z,
+    z: @x * other.y - @y * other.x,
+    w: 0,
+  }
+}
+
 pub spec fn same_sign(a: Int, b: Int) -> Bool { (a < 0) == (b < 0) and (a > 0) == (b > 0) }
 
 pub proof fn dot_commutes(a: Ideal, b: Ideal) { claim a.dot(b) == b.dot(a) }
@@ -109,6 +120,8 @@ pub fn Vector.sorts_before(self, other: Vector) -> Bool {
 
 // Returns the direction that's at right angles to both, by the right-hand rule. It ignores w.
 pub fn Vector.cross(self, other: Vector) -> Vector {
+  claim result.ideal() == @ideal().cross(other.ideal())
+
   Vector {
     x: @y.times(other.z).minus(@z.times(other.y)),
     y: @z.times(other.x).minus(@x.times(other.z)),
@@ -120,11 +133,37 @@ pub fn Vector.cross(self, other: Vector) -> Vector {
 // Returns the plane through three points, which run clockwise when they're seen from outside. If
 // they're in a line it's all zeros, which leaves no point outside.
 pub fn plane_through(a: [Int; 3], b: [Int; 3], c: [Int; 3]) -> Plane {
+  claim every point: Ideal {
+    same_sign(result.ideal().dot(point), height_over(a, b, c, point))
+  }
+
   middle = Vector(b[0], b[1], b[2], 1)
   to_first = Vector(a[0], a[1], a[2], 1).blend(Whole(1), middle, Whole(-1))
   to_last = Vector(c[0], c[1], c[2], 1).blend(Whole(1), middle, Whole(-1))
   normal = to_first.cross(to_last)
-  Vector { ..normal, w: normal.dot(middle).negated() }.reduced()
+  spec ideal_normal = step(b, a).cross(step(b, c))
+  prove to_first.ideal() == step(b, a) and to_last.ideal() == step(b, c)
+  plane = Vector { ..normal, w: normal.dot(middle).negated() }
+  prove every point: Ideal { point.dot(plane.ideal()) == height_over(a, b, c, point) } by {
+    dot_with_offset(ideal_normal, ideal_normal.dot(middle.ideal()), point)
+  }
+
+  plane.reduced()
+}
+
+// How Quake tells a point's side: by the normal (a - b) × (c - b), measured from b.
+pub spec fn height_over(a: [Int; 3], b: [Int; 3], c: [Int; 3], point: Ideal) -> Int {
+  normal = step(b, a).cross(step(b, c))
+  normal.dot(point) - normal.dot(Ideal { x: b[0], y: b[1], z: b[2], w: 1 }) * point.w
+}
+
+spec fn step(from: [Int; 3], to: [Int; 3]) -> Ideal {
+  Ideal { x: to[0] - from[0], y: to[1] - from[1], z: to[2] - from[2], w: 0 }
+}
+
+proof fn dot_with_offset(normal: Ideal, offset: Int, point: Ideal) {
+  require normal.w == 0
+  claim point.dot(Ideal { ..normal, w: -offset }) == normal.dot(point) - offset * point.w
 }
 
 // Writes a point as in "(64/3, 0, -8)".
