@@ -33,7 +33,10 @@ table Outcome  | exit_code: u8 {
 
 data Job { source: Path, file_name: Text, report: Path, cleaned: Path }
 
-fn file_name_of(file: cli.File) -> Text { copy file.text().split('/').last() else "" }
+fn file_name_of(file: cli.File) -> Text {
+  (before, after) = file.text().cut_last('/')
+  after else before
+}
 
 fn stem_of(file_name: Str) -> Str {
   (stem, extension) = file_name.cut_last('.')
@@ -47,24 +50,27 @@ fn job_for(file: cli.File, out: Path) -> Job {
 }
 
 // Says why the run would write over an entry, or over another entry's results, if it would.
-fn clash_among(jobs: [Job], out: Path) -> Text? {
+fn clash_among(jobs: [Job]) -> Text? {
   // Some disks don't tell upper case from lower.
   var taken = Map<Text, Size>()
   for at, job in jobs {
     first = taken.get_or_insert(unicode.name_key(stem_of(job.file_name)), at)
     if first != at {
-      return "{jobs[first].source.display()} and {job.source.display()} would share a report, so rename one"
+      both = "{jobs[first].source.display()} and {job.source.display()}"
+      return "{both} would share a report, so rename one"
     }
   }
 
-  for input in jobs {
-    // An entry that can't be reached is reported when its turn comes.
-    is_at_risk = io.is_within(input.source, out) catch _ { false }
-    if not is_at_risk { continue }
-    for job in jobs {
-      if io.is_same_file(input.source, job.report) or io.is_same_file(input.source, job.cleaned) {
-        return "{input.source.display()} would be overwritten, so choose another --out"
-      }
+  var outputs = Set<(Int, Int)>()
+  for path in jobs.flat_map(job => [job.report, job.cleaned]) {
+    if io.stat(path) is some(file) { outputs.add((file.device, file.inode)) }
+  }
+
+  for job in jobs {
+    // An entry that's out of reach is reported when its turn comes.
+    found = io.stat(job.source) catch io.Error { reason: :denied, .. } { continue }
+    if found is some(file) and outputs.has((file.device, file.inode)) {
+      return "{job.source.display()} would be overwritten, so choose another --out"
     }
   }
 
@@ -103,8 +109,9 @@ fn complain(message: Str) -> Outcome {
 fn run(options: Options) -> u8 {
   out = options.out.path()
   jobs = options.entries.map(file => job_for(file, out))
-  if clash_among(jobs, out) is some(clash) { return complain(clash).exit_code }
   io.make_folders(out)
+  _lock = io.lock("{out}/")  // Two runs at once could pair one's report with the other's level.
+  if clash_among(jobs) is some(clash) { return complain(clash).exit_code }
 
   style = Style { grid: options.grid, lists_corners: options.corners }
   var exit_code: u8 = 0

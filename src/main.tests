@@ -1,5 +1,5 @@
 // These tests run the real main on a simulated machine.
-import server/scenarios { CommandResult, read_file, run_command, write_file }
+import server/scenarios { CommandResult, check_concurrent, read_file, run_command, write_file }
 import ./samples { cube_lines, entity_text }
 
 fn sound() -> Text { entity_text([cube_lines(0, 8)]) }
@@ -88,5 +88,26 @@ test "a wrong command line exits with 2" with scenarios {
     }
 
     expect read_file("sound.map") == sound()
+  })
+}
+
+test "two runs into one folder act as if one ran after the other" with scenarios {
+  with_tool(() => {
+    write_file("in/sound.map", entity_text([cube_lines(0, 4), cube_lines(0, 4)]))
+    check_concurrent("sound.map -o out", "in/sound.map -o out")
+  })
+}
+
+test "whatever fails, a report is never beside a level that it doesn't describe" with scenarios {
+  with_tool(() => {
+    _ = run_command("sound.map -o out")
+    smaller = entity_text([cube_lines(0, 4)])
+    write_file("sound.map", smaller + entity_text([cube_lines(4, 4)]))
+    old_report = read_file("out/sound.report.txt")
+    simulate(() => { _ = run_command("sound.map -o out") })
+    if read_file("out/sound.report.txt") is some(text) and not text.starts_with("not checked") {
+      expected = if text == old_report { sound() } else { smaller + entity_text([]) }
+      expect read_file("out/sound.clean.map") == expected
+    }
   })
 }
