@@ -1,0 +1,48 @@
+#!/bin/sh
+# Runs the built program on the README's example, and on links, which only a real disk has.
+set -eu
+
+yard="$(dirname "$0")/../examples/yard.map"
+
+expect_exit() {
+  expected=$1
+  shift
+  code=0
+  "$PROGRAM" "$@" > stdout 2> stderr || code=$?
+  [ "$code" = "$expected" ] || { echo "$*: exit code $code, not $expected: $(cat stderr)"; exit 1; }
+}
+
+expect_exit 1 "$yard" --out results
+diff - results/yard.report.txt <<'REPORT'
+yard.map: kept 3 of 5 blocks; found 1 open-ended block, 1 duplicate block, 1 buried block, 1 useless face, 2 off-grid corners
+grid: 1
+
+entity 0, block 0 (line 4)
+  removed the sky face on line 11: it cuts nothing off
+
+entity 0, block 1 (line 14)
+  off-grid corner (64, 0, 64/3)
+  off-grid corner (64, 32, 64/3)
+
+entity 0, block 2 (line 22)
+  removed: identical to entity 0, block 1 (line 14)
+
+entity 0, block 3 (line 30)
+  removed: buried in entity 0, block 0 (line 4)
+
+entity 0, block 4 (line 37)
+  open-ended: kept, but it needs closing
+REPORT
+sed '11d; 22,28d; 30,35d' "$yard" | diff - results/yard.clean.map
+
+# An entry isn't overwritten through a link, whichever way that points.
+cp "$yard" mine.map
+mkdir linked
+ln -s ../mine.map linked/mine.clean.map
+expect_exit 2 mine.map --out linked
+cmp mine.map "$yard"
+
+cp "$yard" results/yard.clean.map
+ln -s results/yard.clean.map other.map
+expect_exit 2 "$yard" other.map --out results
+cmp other.map "$yard"
