@@ -25,6 +25,10 @@ pub type Shape {
     is_permutation(@needed + @useless, @block.faces)
       and every point: Ideal { encloses(@needed, point) == encloses(@block.faces, point) }
   }
+  claim every at in 0..@needed.size { trim.is_needed(@needed, at) }
+  claim if @kind.has_volume() {
+    (@kind is :open_ended) == solid.has_open_end(level.planes_of(@block.faces))
+  }
 
 pub fn Shape.new(block: Block) -> Shape {
   claim result.block == block
