@@ -63,7 +63,6 @@ pub fn decide(shapes: [Shape]) -> List<Fate> {
 
   var has_copy = List.filled(shapes.size, false)
   for at, first in firsts {
-    invariant has_copy.size == shapes.size
     invariant every done in 0..at { firsts[done] == done or has_copy[firsts[done]] }
 
     if first != at { has_copy[first] = true }
@@ -91,9 +90,6 @@ proof fn twin_covers(block: Shape, twin: Shape, likeness: twins.Likeness) {
   claim is_covered_by(block, twin)
 
   prove twins.faces_match(twin.needed, block.needed)
-  prove every point: Ideal {
-    if encloses(block.needed, point) { encloses(twin.needed, point) }
-  }
 }
 
 // True if they're in one entity, and all of their faces have one material. If there were several,

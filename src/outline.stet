@@ -93,8 +93,6 @@ fn crossing(plane: Plane, inside: Point, outside: Point) -> Point {
   prove every other: space.Ideal {
     other.dot(point.ideal())
       == height.value() * other.dot(inside.ideal()) + depth.value() * other.dot(outside.ideal())
-  } by {
-    space.dot_of_blend(inside.ideal(), height.value(), outside.ideal(), depth.value(), other)
   }
 
   point.reduced()

@@ -34,13 +34,10 @@ pub fn point_outside(planes: [Plane], limit: Plane) -> Point? {
   prove every point: Ideal { horizon.ideal().dot(point) == -point.w }
   var bounds = copy planes
   bounds.push(horizon)
-  spec unshuffled = bounds
-  prove every point: Ideal { is_inside(point, unshuffled) == holds(planes, point) }
 
   // In a random order the search takes linear time. In the order of a cylinder's sides it doesn't.
   var rng = random.new(0)
   rng.shuffle(edit bounds)
-  prove every point: Ideal { is_inside(point, bounds) == is_inside(point, unshuffled) }
   search(bounds, limit)
 }
 

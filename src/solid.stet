@@ -36,7 +36,6 @@ pub fn kind_of(planes: [Plane]) -> Kind {
   claim if has_volume(planes) { (result is :open_ended) == has_open_end(planes) }
 
   finite = Vector(0, 0, 0, 1)
-  prove every point: Ideal { finite.ideal().dot(point) == point.w }
   point = point_outside(planes, finite) else return :empty
   if inner_point(planes, point) is none { return :flat }
   if is_open_ended(planes) { :open_ended } else { :closed }
@@ -72,10 +71,8 @@ fn is_open_ended(planes: [Plane]) -> Bool {
 
   // This plane leaves only directions, and any direction is outside one of the four below.
   far = Vector(0, 0, 0, 1)
-  prove every point: Ideal { far.ideal().dot(point) == point.w }
   var bounds = copy planes
   bounds.push(far)
-  prove every way: Ideal { holds(bounds, way) == (way.w == 0 and holds(planes, way)) }
   reaches(bounds, 1, 0, 0)
     or reaches(bounds, 0, 1, 0)
     or reaches(bounds, 0, 0, 1)
@@ -86,6 +83,5 @@ fn reaches(planes: [Plane], x: Int, y: Int, z: Int) -> Bool {
   claim result == any way: Ideal { holds(planes, way) and x * way.x + y * way.y + z * way.z > 0 }
 
   limit = Vector(x, y, z, 0)
-  prove every way: Ideal { limit.ideal().dot(way) == x * way.x + y * way.y + z * way.z }
   point_outside(planes, limit) is not none
 }

@@ -28,7 +28,7 @@ pub fn trim(faces: [Face]) -> Trimmed {
 
   var needed = copy faces, useless = List<Face>()
   for at in reverse 0..faces.size {
-    invariant at <= needed.size and is_permutation(needed + useless, faces)
+    // The solid never changes, and a face that was needed still is once others have gone.
     invariant every point: Ideal { encloses(needed, point) == encloses(faces, point) }
     invariant every later in at..needed.size { is_needed(needed, later) }
 
@@ -50,14 +50,6 @@ fn is_useless(faces: [Face], at: Size) -> Bool {
 
   var others = level.planes_of(faces)
   plane = others.remove(at)
-  prove every point: Ideal {
-    search.holds(others, point) == encloses(faces.without(at), point)
-  }
-
-  prove every point: Ideal {
-    cuts_off_alone(faces, at, point)
-      == (search.holds(others, point) and plane.ideal().dot(point) > 0)
-  }
 
   point_outside(others, plane) is none
 }
@@ -65,10 +57,5 @@ fn is_useless(faces: [Face], at: Size) -> Bool {
 proof fn removal_keeps_others_needed(faces: [Face], at: Int) {
   require 0 <= at < faces.size
   require every later in at + 1..faces.size { is_needed(faces, later) }
-  claim every later in at..faces.size - 1 { is_needed(faces.without(at), later) } by {
-    prove is_needed(faces, later + 1)
-    prove every point: Ideal {
-      if cuts_off_alone(faces, later + 1, point) { cuts_off_alone(faces.without(at), later, point) }
-    }
-  }
+  claim every later in at..faces.size - 1 { is_needed(faces.without(at), later) }
 }

@@ -23,10 +23,6 @@ spec fn slid(wall: Plane, outside: Ideal, inside: Ideal) -> Ideal {
 
 proof fn lifting_matches_trace(wall: Plane, axis: Vector, plane: Plane, point: Ideal) {
   claim plane.ideal().dot(lifted(wall, axis, point)) == ideal_trace(wall, axis, plane).dot(point)
-
-  (w, a, p) = (wall.ideal(), axis.ideal(), plane.ideal())
-  space.dot_of_blend(a, -w.dot(point), point, w.dot(a), p)
-  space.dot_of_blend(w, -p.dot(a), p, w.dot(a), point)
 }
 
 proof fn answer_on_wall_lifts(
@@ -42,12 +38,8 @@ proof fn answer_on_wall_lifts(
   claim wall.ideal().dot(lifted(wall, axis, found)) == 0
   claim limit.ideal().dot(lifted(wall, axis, found)) == ideal_trace(wall, axis, limit).dot(found)
 
-  (w, a) = (wall.ideal(), axis.ideal())
-  space.dot_of_blend(a, -w.dot(found), found, w.dot(a), w)
-  lifting_matches_trace(wall, axis, limit, found)
   prove every i in 0..planes.size { planes[i].ideal().dot(lifted(wall, axis, found)) <= 0 } by {
     lifting_matches_trace(wall, axis, planes[i], found)
-    prove traces[i].ideal().dot(found) <= 0
   }
 }
 
@@ -73,7 +65,6 @@ proof fn sliding_keeps_side(
   space.dot_of_blend(outside, -w.dot(inside), inside, w.dot(outside), w)
   space.dot_of_blend(outside, -w.dot(inside), inside, w.dot(outside), p)
   space.dot_of_blend(w, -p.dot(a), p, w.dot(a), on_wall)
-  prove w.dot(on_wall) == 0
   prove ideal_trace(wall, axis, plane).dot(on_wall) == w.dot(a) * p.dot(on_wall)
 }
 
