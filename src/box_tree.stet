@@ -1,5 +1,4 @@
 // Finds the bounding boxes that are around a given one, without trying every box in the level.
-import arrays
 import ./space { Point }
 import ./whole { Whole }
 
@@ -9,7 +8,8 @@ pub data Bounds { low: [Whole; 3], high: [Whole; 3] }
 pub fn bounds_of(corners: [Point]) -> Bounds? {
   var all: Bounds? = none
   for corner in corners {
-    cell = arrays.map([corner.x, corner.y, corner.z], part => part.floor_div(corner.w))
+    Point { x, y, z, w } = corner
+    cell = [x.floor_div(w), y.floor_div(w), z.floor_div(w)]
     bounds = Bounds { low: cell, high: cell }
     all = if all is some(earlier) { earlier.joined(bounds) } else { bounds }
   }

@@ -1,4 +1,3 @@
-import arrays
 import random
 import ./model { Bound, Corner }
 import ./samples { block_of, cube }
@@ -23,7 +22,8 @@ fn random_bounds(edit rng: random.Rng) -> List<Bound> {
   if rng.below(2) == 0 { bounds.truncate(rng.below(6)) }
   reach = 1 + rng.below(3)
   for _ in 0..rng.below(7) {
-    [a, b, c] = arrays.map([0; 3], _ => rng.below(2 * reach + 1) - reach)
+    width = 2 * reach + 1
+    (a, b, c) = (rng.below(width) - reach, rng.below(width) - reach, rng.below(width) - reach)
     bounds.push(Bound { a, b, c, d: if (a, b, c) == (0, 0, 0) { 0 } else { rng.below(7) - 2 } })
   }
 
