@@ -1,6 +1,6 @@
 // These tests run the real main on a simulated machine.
 import server/scenarios { CommandResult, check_concurrent, read_file, run_command, write_file }
-import ./samples { cube_lines, entity_text }
+import ./samples { braced, class_text, cube_lines, entity_text, key_line }
 
 fn sound() -> Text { entity_text([cube_lines(0, 8)]) }
 
@@ -34,6 +34,91 @@ test "each entry gets a report and a cleaned level, and a problem exits with 1" 
     expect read_file("doubled.clean.map") == sound()
     expect read_file("doubled.report.txt")?.contains("removed: identical to entity 0") == true
     expect read_file("in/doubled.MAP") == doubled()
+  })
+}
+
+fn crate() -> List<Text> { cube_lines(0, 64, "crate") }
+
+// The keys that TrenchBroom gives a group or a layer.
+fn editor_keys(kind: Str, name: Str, id: Int) -> Text {
+  key_line("classname", "func_group")
+    + key_line("_tb_type", kind)
+    + key_line("_tb_name", name)
+    + key_line("_tb_id", "{id}")
+}
+
+fn group(id: Int, blocks: [List<Text>]) -> Text {
+  entity_text(blocks, editor_keys("_tb_group", "crates", id))
+}
+
+fn layer(omit: Str, blocks: [List<Text>]) -> Text {
+  keys = editor_keys("_tb_layer", "sketch", 1) + key_line("_tb_layer_omit_from_export", omit)
+  entity_text(blocks, keys)
+}
+
+test "a duplicated group loses its blocks, but stays and is reported" with scenarios {
+  with_tool(() => {
+    first = class_text("worldspawn", []) + group(1, [crate()])
+    write_file("groups.map", first + group(2, [crate()]))
+    stdout = "groups.map: kept 1 of 2 blocks; found 1 duplicate block\n"
+    expect run_command("groups.map --out out") == CommandResult { exit_code: 1, stdout }
+    expect read_file("out/groups.clean.map") == first + group(2, [])
+    expect read_file("out/groups.report.txt") == """
+      {stdout}grid: 1
+
+      entity 2, block 0 (line 23)
+        removed: identical to entity 1, block 0 (line 9)
+
+      entity 2 has no blocks left
+
+      """
+    expect run_command("out/groups.clean.map --out again")
+      == CommandResult { stdout: "groups.clean.map: kept 1 of 1 block; found no problems\n" }
+  })
+}
+
+fn expect_summary(entities: [Text], summary: Str) {
+  write_file("entry.map", entities.join(""))
+  expect run_command("entry.map --out out")
+    == CommandResult { exit_code: 1, stdout: "entry.map: {summary}\n" }
+}
+
+test "the world, its layers and its groups count as one entity" with scenarios {
+  with_tool(() => {
+    named_last = braced([braced(crate()), key_line("classname", "func_group")])
+    expect_summary(
+      [class_text("worldspawn", [crate()]), layer("0", [crate()]), named_last],
+      "kept 1 of 3 blocks; found 2 duplicate blocks",
+    )
+    expect_summary(
+      [class_text("worldspawn", [cube_lines(8, 24, "crate")]), group(1, [crate()])],
+      "kept 1 of 2 blocks; found 1 buried block",
+    )
+  })
+}
+
+test "a group's block doesn't stand in for another entity's or material's" with scenarios {
+  with_tool(() => {
+    door_keys = key_line("classname", "func_door") + key_line("targetname", "func_group")
+    (door, detail) = (entity_text([crate()], door_keys), class_text("func_detail", [crate()]))
+    expect_summary(
+      [class_text("worldspawn", []), door, group(1, [crate()]), detail, group(2, [crate()])],
+      "kept 3 of 4 blocks; found 1 duplicate block, 3 buried blocks",
+    )
+    expect_summary(
+      [class_text("worldspawn", [crate()]), group(1, [cube_lines(0, 64, "wood")])],
+      "kept 2 of 2 blocks; found 2 buried blocks",
+    )
+  })
+}
+
+test "a layer that's omitted from export keeps all entities separate" with scenarios {
+  with_tool(() => {
+    omitted = layer("1", [cube_lines(-64, 128, "crate")])
+    expect_summary(
+      [class_text("worldspawn", []), group(2, [crate()]), omitted, group(3, [crate()])],
+      "kept 3 of 3 blocks; found 2 buried blocks",
+    )
   })
 }
 

@@ -52,5 +52,13 @@ pub fn cube_lines(low: Int, high: Int, material: Str = "stone") -> List<Text> {
 
 pub fn braced(parts: [Text]) -> Text { "\{\n{parts.join("")}}\n" }
 
-// An entity's text, given the lines of each of its blocks.
-pub fn entity_text(blocks: [List<Text>]) -> Text { braced(blocks.map(lines => braced(lines))) }
+pub fn key_line(key: Str, value: Str) -> Text { "\"{key}\" \"{value}\"\n" }
+
+// An entity's text, given the lines of each of its blocks, and those of its keys.
+pub fn entity_text(blocks: [List<Text>], keys: Str = "") -> Text {
+  "\{\n{keys}{blocks.map(lines => braced(lines)).join("")}}\n"
+}
+
+pub fn class_text(class_name: Str, blocks: [List<Text>]) -> Text {
+  entity_text(blocks, key_line("classname", class_name))
+}
