@@ -1,4 +1,4 @@
-import ./samples { braced, cube_lines, entity_text }
+import ./samples { braced, cube_lines, entity_text, key_line }
 
 const high_lid = "( 0 0 99 ) ( 0 1 99 ) ( 1 0 99 ) sky 0 0 0 1 1"
 
@@ -51,4 +51,68 @@ test "the cleaned level reads back as just the blocks and faces that stay" (
 
 fn written(text: Str, faces: [level.Face]) -> List<Text> {
   faces.map(face => copy text[face.span.start..face.span.end])
+}
+
+// Only the first two are the world's.
+table Class     | keys: Str {
+  world         | `"classname" "worldspawn"`
+  group         | `"_tb_id" "1" "classname" "func_group" "_tb_layer_omit_from_export" "0"`
+  door          | `"classname" "func_door" "targetname" "func_group"`
+  detail        | `"classname" "func_detail"`
+  nameless      | `"worldspawn" "classname"`
+  in_upper_case | `"classname" "FUNC_GROUP"`
+}
+
+// There are few cubes, so they're often equal or nested.
+type Width = Int where 1 <= it <= 3
+data Cube { width: Width, is_wood: Bool }
+type Cubes = List<Cube> where it.size <= 3
+data Thing { class: Class, cubes: Cubes, keys_at: Spot }
+type Things = List<Thing> where 1 <= it.size <= 12
+
+fn Cube.text(self) -> Text {
+  braced(cube_lines(0, @width, if @is_wood { "wood" } else { "stone" }))
+}
+
+fn Thing.text(self, more_keys: Str) -> Text {
+  var parts = @cubes.map(cube => cube.text())
+  parts.insert(min(@keys_at, parts.size), "{@class.keys}\n{more_keys}")
+  braced(parts)
+}
+
+test "the game gets each block of the world, and of every other entity, just once" (
+  things: Things,
+  omitted: Spot?,
+) {
+  omit = key_line("_tb_layer_omit_from_export", "1")
+  texts = List.filled_by(things.size, at => things[at].text(if omitted == at { omit } else { "" }))
+  is_all_exported = not texts.any(text => text.contains(omit))
+
+  // Each cube is paired with the entity that has it in the game, where the world is none.
+  var drawn = List<(Size?, Cube)>(), written_in = List<Size>()
+  for at, thing in things {
+    is_world = is_all_exported and thing.class is :world | :group
+    for cube in thing.cubes {
+      drawn.push((if is_world { none } else { at }, cube))
+      written_in.push(at)
+    }
+  }
+
+  // The first copy stays where it was, unless it's the only one and its owner has a larger one.
+  var expected = List<(Size, Text)>()
+  for at, (owner, cube) in drawn {
+    is_covered = drawn.any(((other_owner, other)) => {
+      other_owner == owner and other.is_wood == cube.is_wood and other.width > cube.width
+    })
+
+    has_copy = drawn[at + 1..].has((owner, cube))
+    if not drawn[..at].has((owner, cube)) and (has_copy or not is_covered) {
+      expected.push((written_in[at], cube.text()))
+    }
+  }
+
+  cleaned = check(texts.join("")).cleaned().into_text() else panic("the entry was text")
+  expect level.parse(cleaned).map(block => {
+    (block.entity, "{cleaned[block.span.start..block.span.end]}\n")
+  }) == expected
 }
