@@ -1,6 +1,7 @@
 // Decides which blocks stay in the cleaned level.
 import parallel
 import ./box_tree { Bounds, BoxTree }
+import ./level { Block }
 import ./shape { Shape }
 import ./space { Ideal }
 import ./trim { encloses }
@@ -16,13 +17,29 @@ pub type Fate =
 
 pub fn Fate.stays(self) -> Bool { self is :kept | :kept_inside(_) }
 
+// The world and its groups count as one entity, and every other entity stands alone.
+spec fn are_in_one_entity(block: Block, other: Block) -> Bool {
+  if block.is_in_world {
+    other.is_in_world
+  } else {
+    not other.is_in_world and block.entity == other.entity
+  }
+}
+
 // True if the second block can stand in for the first, so that nothing is lost without it.
 pub spec fn is_covered_by(block: Shape, other: Shape) -> Bool {
-  block.block.entity == other.block.entity
+  are_in_one_entity(block.block, other.block)
     and (every face in block.needed {
       any like in other.needed { like.material == face.material }
     })
     and block.is_within(other)
+}
+
+spec fn are_twins(block: Shape, other: Shape) -> Bool {
+  are_in_one_entity(block.block, other.block)
+    and block.kind.has_volume()
+    and other.kind.has_volume()
+    and likeness_of(block).sides == likeness_of(other).sides
 }
 
 spec fn is_safe(shapes: [Shape], fates: [Fate], at: Int) -> Bool {
@@ -45,11 +62,10 @@ pub fn decide(shapes: [Shape]) -> List<Fate> {
   // Of any two twins, the later one goes, and it goes as a copy of a twin that stays.
   claim every later in 0..shapes.size {
     every earlier in 0..later {
-      if shapes[later].kind.has_volume()
-          and likeness_of(shapes[earlier]) == likeness_of(shapes[later]) {
+      if are_twins(shapes[earlier], shapes[later]) {
         result[later] is :copy_of(first)
           and result[first].stays()
-          and likeness_of(shapes[first]) == likeness_of(shapes[later])
+          and are_twins(shapes[first], shapes[later])
       }
     }
   }
@@ -92,17 +108,17 @@ proof fn twin_covers(block: Shape, twin: Shape, likeness: twins.Likeness) {
   prove twins.faces_match(twin.needed, block.needed)
 }
 
-// True if they're in one entity, and all of their faces have one material. If there were several,
+// True if they have one owner, and all of their faces have one material. If there were several,
 // the inner block might show its own where it touches the outer one's surface.
 pub fn is_same_stuff(inner: Shape, outer: Shape) -> Bool {
   claim if result {
-    inner.block.entity == outer.block.entity and every face in inner.needed {
+    are_in_one_entity(inner.block, outer.block) and every face in inner.needed {
       any like in outer.needed { like.material == face.material }
     }
   }
 
   sample = outer.needed.first() else return false
-  inner.block.entity == outer.block.entity
+  inner.block.owner() == outer.block.owner()
     and inner.needed.all(face => face.material == sample.material)
     and outer.needed.all(face => face.material == sample.material)
 }

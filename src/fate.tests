@@ -1,4 +1,3 @@
-import ./level { Block }
 import ./samples { block_of, box, cube }
 import ./space { Vector }
 
@@ -74,25 +73,29 @@ test "one of two identical blocks stays even if they're buried" {
 
 // Boxes on a tiny grid, which are often equal or nested.
 type Spot = Int where 0 <= it <= 3
-data Sketch { from: Spot, to: Spot, is_tall: Bool, is_wood: Bool, is_door: Bool }
+type Home = world | group | door | trigger
+data Sketch { from: Spot, to: Spot, is_tall: Bool, is_wood: Bool, home: Home }
 
 fn Sketch.block(self) -> Block {
   planes = box([@from, 0, 0], [@to, 1, if @is_tall { 2 } else { 1 }])
-  block_of(planes, if @is_wood { "wood" } else { "stone" }, if @is_door { 1 } else { 0 })
+  block = block_of(planes, if @is_wood { "wood" } else { "stone" }, Int(@home))
+  Block { ..block, is_in_world: @home is :world | :group }
+}
+
+fn Sketch.in_game(self) -> Sketch {
+  Sketch { ..self, home: if @home is :group { :world } else { @home } }
 }
 
 fn Sketch.is_in(self, other: Sketch) -> Bool {
   other.from <= @from and @to <= other.to and (other.is_tall or not @is_tall)
 }
 
-test "blocks stay, and are called buried, just when a plain model says so" (
-  sketches: List<Sketch>,
-) {
-  found = fates(sketches.map(sketch => sketch.block()))
+test "blocks stay, and are called buried, just when a plain model says so" (drawn: List<Sketch>) {
+  found = fates(drawn.map(sketch => sketch.block()))
+  sketches = drawn.map(sketch => sketch.in_game())
   for at, sketch in sketches {
     around = sketches.filter(other => other != sketch and sketch.is_in(other))
-    is_covered =
-      around.any(other => (other.is_wood, other.is_door) == (sketch.is_wood, sketch.is_door))
+    is_covered = around.any(other => (other.is_wood, other.home) == (sketch.is_wood, sketch.home))
     is_first = not sketches[..at].has(sketch)
     has_copy = sketches[at + 1..].has(sketch)
     stays = sketch.from < sketch.to and is_first and (has_copy or not is_covered)

@@ -18,7 +18,20 @@ pub data Material { name: List<u8>, flags: List<Text> = [] }
 pub data Face { plane: Plane, material: Material, span: Span }
 
 // Entities, and each one's blocks, are numbered from 0, as level editors number them.
-pub data Block { entity: Size, number: Size, faces: List<Face>, span: Span }
+pub data Block {
+  entity: Size,
+  number: Size,
+  is_in_world: Bool = false,  // Its entity counts as one with the rest of the world's.
+  faces: List<Face>,
+  span: Span,
+}
+
+// What a block is part of in the game. It can only stand in for a block with the same owner.
+pub type Owner = world | entity(Size)
+
+pub fn Block.owner(self) -> Owner {
+  if @is_in_world { :world } else { :entity(@entity) }
+}
 
 pub fn planes_of(faces: [Face]) -> List<Plane> { faces.map(face => face.plane) }
 
@@ -38,32 +51,60 @@ pub table Mistake | message: Str {
 pub data Unreadable { line: Int, mistake: Mistake }
 
 pub fn parse(text: [u8]) -> List<Block> {
-  var reader = Reader { text }, blocks = List<Block>(), entity: Size = 0
+  var reader = Reader { text }, entities = List<Entity>()
   if text.starts_with(byte_order_mark) { reader.at = byte_order_mark.size }
   loop {
     reader.expect_byte('{', :no_entity)
-    blocks.append(reader.entity_blocks(entity))
-    if reader.next_byte() is none { return blocks }
-    entity += 1
+    entities.push(reader.entity(entities.size))
+    if reader.next_byte() is none { return blocks_of(entities) }
   }
+}
+
+data Property { key: List<u8>, value: List<u8> }
+data Entity { properties: List<Property> = [], blocks: List<Block> = [] }
+
+// Groups and layers only organize a mapper's work. Tools differ on which of two classnames counts,
+// so all of them have to be the world's.
+fn Entity.is_world(self) -> Bool {
+  names = @properties.filter(property => property.key == "classname")
+  not names.is_empty()
+    and names.all(name => name.value == "worldspawn" or name.value == "func_group")
+}
+
+fn Entity.is_omitted(self) -> Bool {
+  @properties.any(
+    property => property.key == "_tb_layer_omit_from_export" and property.value == "1"
+  )
+}
+
+// If a layer is omitted from export, some blocks may never reach the game, so no entities are
+// joined.
+fn blocks_of(take entities: List<Entity>) -> List<Block> {
+  is_all_exported = not entities.any(entity => entity.is_omitted())
+  var blocks = List<Block>()
+  for entity in take entities {
+    is_in_world = is_all_exported and entity.is_world()
+    for block in take entity.blocks { blocks.push(Block { ..block, is_in_world }) }
+  }
+
+  blocks
 }
 
 const byte_order_mark: [u8; 3] = [0xef, 0xbb, 0xbf]
 
 type Reader { text: [u8], at: Size = 0, line: Int = 1 }
 
-fn Reader.entity_blocks(edit self, entity: Size) -> List<Block> {
-  var blocks = List<Block>()
+fn Reader.entity(edit self, number: Size) -> Entity {
+  var entity = Entity {}
   while not @eat('}') {
     if @next_byte() == '{' {
-      blocks.push(@block(entity, blocks.size))
+      entity.blocks.push(@block(number, entity.blocks.size))
     } else {
-      _ = @quoted(:in_entity)
-      _ = @quoted(:no_value)
+      entity.properties.push(Property { key: @quoted(:in_entity), value: @quoted(:no_value) })
     }
   }
 
-  blocks
+  entity
 }
 
 fn Reader.block(edit self, entity: Size, number: Size) -> Block {

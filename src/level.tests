@@ -1,3 +1,4 @@
+import ./samples { key_line }
 import ./space { Vector }
 
 const top = "( 0 0 16 ) ( 0 1 16 ) ( 1 0 16 )"
@@ -25,6 +26,27 @@ test "blocks are numbered within their entities, and know where they're written"
   expect face.plane == Vector(0, 0, 1, -16) and face.span.line == 5
   expect text[face.span.start..face.span.end] == "{top} stone 0 0 0 1 1"
   expect text[blocks[1].span.start..blocks[1].span.end] == "\{ }"
+}
+
+test "an entity is the world's only if every classname that it has says so" {
+  (keys, is_in_world) = each(
+    (`"classname" "worldspawn"`, true),
+    (`"classname" "func_group" "classname" "func_group"`, true),
+    (`"classname" "func_group" "classname" "func_door"`, false),
+    (`"classname" "func_door" "classname" "func_group"`, false),
+    (`"classname" "func_group "`, false),
+    (`"classname" "func_group_2"`, false),
+    (`"Classname" "func_group"`, false),
+    (`// "classname" "func_group"`, false),
+  )
+  expect parse("\{ {keys}\n\{ } }")[0].is_in_world == is_in_world
+}
+
+test "any entity can omit a layer from export, even a later one that has no blocks" {
+  value = each("1", "0", "", "10")
+  omit = key_line("_tb_layer_omit_from_export", value)
+  blocks = parse("\{ {key_line("classname", "worldspawn")} \{ } } \{ {omit} }")
+  expect blocks[0].is_in_world == (value != "1")
 }
 
 test "a material doesn't depend on case, alignment or the face's format" {

@@ -86,7 +86,7 @@ fn fate_remark(shapes: [Shape], shape: Shape, fate: Fate) -> Remark? {
 
 fn why_kept(shape: Shape, host: Shape) -> Text {
   place = if shape.fills(host) { "the same shape as" } else { "buried in" }
-  reason = if shape.block.entity != host.block.entity {
+  reason = if shape.block.owner() != host.block.owner() {
     "that's in another entity"
   } else if fate.is_same_stuff(shape, host) {
     "one of a set of identical blocks always is"

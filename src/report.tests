@@ -1,4 +1,4 @@
-import ./samples { cube_lines, entity_text }
+import ./samples { class_text, cube_lines, entity_text, key_line }
 
 fn report(text: Str, style: Style = Style {}) -> Report { report_on(entry.check(text), style) }
 
@@ -48,6 +48,24 @@ test "a buried block that stays is told why" {
     ),
   )
   expect report(text).details.lines().has("  {remark}")
+}
+
+test "a group is only called another entity than the world if a layer is omitted" {
+  inner = cube_lines(2, 4)
+  omitted = entity_text([], key_line("_tb_layer_omit_from_export", "1"))
+  (rest, reason) = each(
+    (class_text("func_group", [cube_lines(2, 4, "wood")]), "they aren't all of one material"),
+    (class_text("func_group", [inner]).repeat(2), "one of a set of identical blocks always is"),
+    (class_text("func_group", [inner]) + omitted, "that's in another entity"),
+    (class_text("func_detail", [inner]), "that's in another entity"),
+  )
+  lines = report(class_text("worldspawn", [cube_lines(0, 8)]) + rest).details
+    .lines()
+    .map(line => copy line)
+  expect lines[1..3] == [
+    "entity 1, block 0 (line 14)",
+    "  buried in entity 0, block 0 (line 3): kept, since {reason}",
+  ]
 }
 
 test "an open-ended block's useless faces and off-grid corners are listed too" {

@@ -1,13 +1,13 @@
 // Finds identical blocks. A solid with a volume has just one set of needed planes, however its
 // points were chosen, so two blocks are identical if those match, each with the same material.
-import ./level { Face, Material }
+import ./level { Face, Material, Owner }
 import ./shape { Shape }
 import ./space { Plane }
 
 pub data Side { plane: Plane, material: Material }
 
 // Twins, and only twins, have the same likeness.
-pub data Likeness { entity: Size, has_volume: Bool, sides: List<Side> }
+pub data Likeness { owner: Owner, has_volume: Bool, sides: List<Side> }
 
 // True if each face of the first list has one in the second with the same plane and material.
 pub spec fn faces_match(faces: [Face], others: [Face]) -> Bool {
@@ -19,7 +19,7 @@ pub spec fn faces_match(faces: [Face], others: [Face]) -> Bool {
 }
 
 pub spec fn describes(likeness: Likeness, shape: Shape) -> Bool {
-  likeness.entity == shape.block.entity
+  likeness.owner == shape.block.owner()
     and likeness.has_volume == shape.kind.has_volume()
     and (every face in shape.needed {
       any side in likeness.sides { side.plane == face.plane and side.material == face.material }
@@ -34,7 +34,7 @@ pub fn likeness_of(shape: Shape) -> Likeness {
 
   var sides = shape.needed.map(face => Side { plane: face.plane, material: face.material })
   sides.sort_with((a, b) => a.plane.sorts_before(b.plane))
-  Likeness { entity: shape.block.entity, has_volume: shape.kind.has_volume(), sides }
+  Likeness { owner: shape.block.owner(), has_volume: shape.kind.has_volume(), sides }
 }
 
 // Returns the position of each block's first twin, which is its own if none comes before it.
