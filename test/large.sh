@@ -1,5 +1,5 @@
 #!/bin/sh
-# Runs the built program on a level of 60,000 blocks, and on a block of 301 faces.
+# Runs the built program on levels of 60,000 blocks, and on a block of 301 faces.
 set -eu
 
 # Each of 20,000 cubes has a copy, and a smaller cube inside it.
@@ -21,6 +21,13 @@ BEGIN {
   print "}"
 }' > town.map
 
+# The same blocks, each in a group of its own.
+sed '1d; $d' town.map | awk '
+  $0 == "{" { print "{ \"classname\" \"func_group\"" }
+  { print }
+  $0 == "}" { print "}" }
+' > groups.map
+
 # A spire over a parabola, whose 300 sides all meet at its tip.
 awk 'BEGIN {
   print "{ {"
@@ -33,12 +40,14 @@ awk 'BEGIN {
 }' > spire.map
 
 code=0
-"$PROGRAM" town.map spire.map --out out --corners > stdout || code=$?
+"$PROGRAM" town.map groups.map spire.map --out out --corners > stdout || code=$?
 [ "$code" = 1 ]
 diff - stdout <<'SUMMARY'
 town.map: kept 20,000 of 60,000 blocks; found 20,000 duplicate blocks, 20,000 buried blocks
+groups.map: kept 20,000 of 60,000 blocks; found 20,000 duplicate blocks, 20,000 buried blocks
 spire.map: kept 1 of 1 block; found no problems
 SUMMARY
 [ "$(grep -c '^  corner' out/spire.report.txt)" = 301 ]
+[ "$(grep -c 'has no blocks left$' out/groups.report.txt)" = 40000 ]
 "$PROGRAM" out/town.clean.map --out again
 cmp out/town.clean.map again/town.clean.clean.map
