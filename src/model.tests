@@ -70,3 +70,15 @@ pub fn kind_name(bounds: [Bound]) -> Str {
 
   if found == corners(bounds) { "closed" } else { "open_ended" }
 }
+
+// The side that's behind three points, if they run clockwise.
+pub fn bound_through(points: [[Int; 3]; 3]) -> Bound {
+  [p, q, r] = points
+  (u, v) = ([p[0] - q[0], p[1] - q[1], p[2] - q[2]], [r[0] - q[0], r[1] - q[1], r[2] - q[2]])
+  Bound {
+    a: determinant([1, 0, 0], u, v),
+    b: determinant([0, 1, 0], u, v),
+    c: determinant([0, 0, 1], u, v),
+    d: determinant(q, u, v),
+  }
+}
