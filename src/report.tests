@@ -109,3 +109,89 @@ test "every corner and face can be listed" {
 
     """
 }
+
+// A face or a brace, and how it's laid out. It has a line to itself if it and the piece before it
+// both end theirs.
+table Ending | spelling: Str {
+  newline    | "\n"
+  space      | " "
+  windows    | " \r\n"
+  comment    | "\t// ( \{ }\n"
+}
+
+data Layout { is_indented: Bool, ending: Ending }
+data Piece { indent: Text, body: Text, ending: Text }
+
+type Layouts = List<Layout> where it.size > 0
+type Spot = Int where 0 <= it <= 3
+data Sketch { low: Spot, high: Spot, lids: Spot }
+type Sketches = List<Sketch> where it.size <= 12
+
+// Each lid is useless, and has a material of its own.
+fn Sketch.bodies(self) -> List<Text> {
+  var faces = cube_lines(@low, @high).map(line => copy line.trim())
+  for at in 0..@lids {
+    faces.insert(3 * at, "( 0 0 9 )\n( 0 1 9 ) ( 1 0 9 ) lid{at} 0 0 0 1 1")
+  }
+
+  faces.insert(0, "\{")
+  faces.push("}")
+  faces
+}
+
+fn text_of(pieces: [Piece]) -> Text {
+  pieces.map(piece => "{piece.indent}{piece.body}{piece.ending}").join("")
+}
+
+// What's left of the pieces from `first` to `last` once they've been removed.
+fn stump(pieces: [Piece], first: Size, last: Size) -> Text {
+  if pieces[first - 1].ending.ends_with("\n") and pieces[last].ending.ends_with("\n") { return "" }
+  pieces[first].indent + pieces[last].ending
+}
+
+test "the cleaned level lacks just what the report says was removed" (
+  sketches: Sketches,
+  layouts: Layouts,
+) {
+  var bodies: List<Text> = ["\{"]
+  for sketch in sketches { bodies.append(sketch.bodies()) }
+  bodies.push("}")
+  pieces = List.filled_by(bodies.size, at => {
+    Layout { is_indented, ending } = layouts[at % layouts.size]
+    Piece {
+      indent: if is_indented { " \t" } else { "" },
+      body: bodies[at],
+      ending: ending.spelling,
+    }
+  })
+
+  text = text_of(pieces)
+  details = report(text).details
+  var expected = text_of(pieces[..1]), first = 1, removals = 0
+  for number, sketch in sketches {
+    last = first + sketch.bodies().size - 1
+    heading = "\nentity 0, block {number} (line {1 + text_of(pieces[..first]).count("\n")})\n"
+    section = (details.cut_text(heading).1 else "").cut_text("\n\n").0
+    if section.starts_with("  removed: ") {
+      expected.add(stump(pieces, first, last))
+      removals += 1
+    } else {
+      for at in first..=last {
+        name = pieces[at].body.words().get(15) else "brace"
+        if section.contains(
+          "removed the {name} face on line {1 + text_of(pieces[..at]).count("\n")}:"
+        ) {
+          expected.add(stump(pieces, at, at))
+          removals += 1
+        } else {
+          expected.add(text_of(pieces[at..at + 1]))
+        }
+      }
+    }
+
+    first = last + 1
+  }
+
+  expect entry.check(text).cleaned() == (expected + text_of(pieces[first..])).bytes
+  expect details.count("removed") == removals
+}
