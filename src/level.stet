@@ -15,7 +15,15 @@ pub data Span { start: Size, end: Size, line: Int }
 // A texture's name in lower case, and Quake II's flags, which can make it water or a ladder.
 pub data Material { name: List<u8>, flags: List<Text> = [] }
 
-pub data Face { plane: Plane, material: Material, span: Span }
+pub type Face { pub readonly plane: Plane, pub material: Material, pub span: Span }
+  // So `==` tells whether two faces have one plane, whichever points they were written with.
+  claim @plane.ideal().is_in_lowest_terms()
+
+pub fn Face.new(plane: Plane, material: Material, span: Span) -> Face {
+  proved require plane.ideal().is_in_lowest_terms()
+
+  Face { plane, material, span }
+}
 
 // Entities, and each one's blocks, are numbered from 0, as level editors number them.
 pub data Block {
@@ -134,7 +142,7 @@ fn Reader.face(edit self) -> Face {
   var flags = numbers.split_off(min(alignment_size, numbers.size))
   while flags.last() == 0.0 { _ = flags.pop() }  // Editors may leave out flags that are 0.
   material = Material { name, flags: flags.map(flag => "{flag}") }
-  Face { plane, material, span: Span { start, end, line } }
+  Face(plane, material, Span { start, end, line })
 }
 
 fn Reader.point(edit self) -> [Int; 3] {

@@ -17,10 +17,8 @@ pub fn cube(low: Int, high: Int) -> List<Plane> { box([low; 3], [high; 3]) }
 
 // Makes a face of each plane, and gives it its position as its line.
 pub fn faces_of(planes: [Plane], material: Str = "stone") -> List<Face> {
-  List.filled_by(planes.size, line => Face {
-    plane: planes[line],
-    material: Material { name: material.bytes },
-    span: Span { start: 0, end: 0, line },
+  List.filled_by(planes.size, line => {
+    Face(planes[line].reduced(), Material { name: material.bytes }, Span { start: 0, end: 0, line })
   })
 }
 

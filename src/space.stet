@@ -1,4 +1,6 @@
 // Points and planes, in homogeneous coordinates. Each is four whole numbers, so nothing is rounded.
+part proofs/space
+
 import ./whole { Whole, fraction_text }
 
 pub data Vector { x: Whole, y: Whole, z: Whole, w: Whole }
@@ -44,6 +46,21 @@ pub spec fn Ideal.cross(self, other: Ideal) -> Ideal {
   }
 }
 
+pub spec fn Ideal.is_zero(self) -> Bool { self == Ideal { x: 0, y: 0, z: 0, w: 0 } }
+
+pub spec fn Ideal.scaled(self, factor: Int) -> Ideal {
+  opaque
+
+  Ideal { x: @x * factor, y: @y * factor, z: @z * factor, w: @w * factor }
+}
+
+// Numbers have no common factor just when 1 is a sum of multiples of them.
+pub spec fn Ideal.is_in_lowest_terms(self) -> Bool {
+  opaque
+
+  @is_zero() or any weights: Ideal { @dot(weights) == 1 }
+}
+
 pub spec fn same_sign(a: Int, b: Int) -> Bool { (a < 0) == (b < 0) and (a > 0) == (b > 0) }
 
 pub proof fn dot_commutes(a: Ideal, b: Ideal) { claim a.dot(b) == b.dot(a) }
@@ -85,7 +102,7 @@ pub fn Vector.flipped(self) -> Vector {
 }
 
 pub fn Vector.is_zero(self) -> Bool {
-  claim result == (@ideal() == Ideal { x: 0, y: 0, z: 0, w: 0 })
+  claim result == @ideal().is_zero()
 
   @x.sign() == 0 and @y.sign() == 0 and @z.sign() == 0 and @w.sign() == 0
 }
@@ -94,6 +111,7 @@ pub fn Vector.is_zero(self) -> Bool {
 pub fn Vector.reduced(self) -> Vector {
   claim every other: Ideal { same_sign(other.dot(result.ideal()), other.dot(@ideal())) }
   claim same_sign(result.w.value(), @w.value())
+  claim result.ideal().is_in_lowest_terms()
 
   if @is_zero() { return self }
   factor = @x.gcd(@y).gcd(@z).gcd(@w)
@@ -109,7 +127,24 @@ pub fn Vector.reduced(self) -> Vector {
     dot_of_blend(lowest.ideal(), factor.value(), other, 0, other)
   }
 
+  proof gcd_leaves_lowest_terms(@ideal(), factor.value(), lowest.ideal())
   lowest
+}
+
+// A point or a plane has only one form in lowest terms.
+pub proof fn lowest_terms_are_unique(a: Vector, a_factor: Int, b: Vector, b_factor: Int) {
+  require a.ideal().is_in_lowest_terms(), b.ideal().is_in_lowest_terms()
+  require a_factor > 0, b_factor > 0, a.ideal().scaled(a_factor) == b.ideal().scaled(b_factor)
+  claim a == b
+
+  if not a.ideal().is_zero() {
+    prove not b.ideal().is_zero()
+    lowest_has_larger_factor(a.ideal(), a_factor, b.ideal(), b_factor)
+    lowest_has_larger_factor(b.ideal(), b_factor, a.ideal(), a_factor)
+  }
+
+  prove a.ideal() == b.ideal()
+  equal_by_ideal(a, b)
 }
 
 // An order in which to sort planes. It has no meaning in space.
@@ -136,6 +171,8 @@ pub fn plane_through(a: [Int; 3], b: [Int; 3], c: [Int; 3]) -> Plane {
   claim every point: Ideal {
     same_sign(result.ideal().dot(point), height_over(a, b, c, point))
   }
+
+  claim result.ideal().is_in_lowest_terms()
 
   middle = Vector(b[0], b[1], b[2], 1)
   to_first = Vector(a[0], a[1], a[2], 1).blend(Whole(1), middle, Whole(-1))

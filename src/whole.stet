@@ -1,15 +1,24 @@
 // Whole numbers of any size. Most of a level's numbers fit in an Int, but their products may not,
 // so each operation tries an Int first and falls back on a big integer.
+part proofs/whole
+
 import big
 
 // A number that fits in an Int is always `small`, so `==` compares values.
-pub type Whole = small(Int) | large(Box<big.Integer>)
+pub type Whole = small(Int) | large(Box<Large>)
+type Large = big.Integer where it.to_int() is none
 
 pub spec fn Whole.value(self) -> Int {
   match self {
     :small(n) => n
     :large(n) => n.value()
   }
+}
+
+pub proof fn equal_by_value(a: Whole, b: Whole) {
+  claim (a == b) == (a.value() == b.value())
+
+  if a is :large(m) and b is :large(n) { m.equals_by_value(n) }
 }
 
 pub fn Whole.new(n: Int) -> Whole {
@@ -115,13 +124,50 @@ pub fn Whole.without_factor(self, factor: Whole) -> Whole {
   quotient
 }
 
-// Returns the greatest common divisor, which is positive unless both numbers are 0.
+// Euclid's definition of the greatest common divisor, which is positive unless both numbers are 0.
+pub spec fn gcd_of(a: Int, b: Int) -> Int {
+  decreases size_of(b)
+  claim result >= 0 and (result == 0) == (a == 0 and b == 0)
+
+  if b == 0 { size_of(a) } else { gcd_of(size_of(b), size_of(a) % size_of(b)) }
+}
+
+spec fn size_of(n: Int) -> Int { max(n, -n) }
+
+pub spec data Weights { first: Int, second: Int }
+
+// Bézout's identity: the greatest common divisor is a sum of multiples of the two numbers.
+pub spec fn gcd_weights(a: Int, b: Int) -> Weights {
+  decreases size_of(b)
+  claim a * result.first + b * result.second == gcd_of(a, b)
+
+  (a_sign, b_sign) = (if a < 0 { -1 } else { 1 }, if b < 0 { -1 } else { 1 })
+  if b == 0 { return Weights { first: a_sign, second: 0 } }
+  next = gcd_weights(size_of(b), size_of(a) % size_of(b))
+  Weights {
+    first: a_sign * next.second,
+    second: b_sign * (next.first - size_of(a) / size_of(b) * next.second),
+  }
+}
+
+// The big integers' own gcd isn't proved, so this takes Euclid's steps until both are small.
 pub fn Whole.gcd(self, other: Whole) -> Whole {
+  claim result.value() == gcd_of(@value(), other.value())
+
   if self is :small(a) and other is :small(b) and min(a, b) > Int.min_value() {
+    proof small_gcd_is_euclids(a, b)
     return :small(a.gcd(b))
   }
 
-  narrowed(@widened().magnitude.gcd(other.widened().magnitude).to_integer())
+  var a = @widened().magnitude, b = other.widened().magnitude
+  while a.div_rem(b) is some(division) {
+    invariant gcd_of(a.value(), b.value()) == gcd_of(@value(), other.value())
+
+    a = replace(edit b, take division.remainder)
+    if a.to_u64() is some(n) and n < 1 << 63 { return Whole(Int(n)).gcd(narrowed(b.to_integer())) }
+  }
+
+  narrowed(a.to_integer())
 }
 
 pub Whole is Shown {

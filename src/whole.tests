@@ -16,6 +16,15 @@ test "the smallest Int has a greatest common divisor too" {
   expect "{Whole(Int.min_value()).gcd(Whole(0))}" == "9223372036854775808"
 }
 
+test "the greatest common divisor of large numbers is found, whatever their signs" (
+  a: i32,
+  b: i32,
+) {
+  factor = Whole(Int.max_value()).times(Whole(Int.max_value() - 2))
+  (first, second) = (Whole(a).times(factor), Whole(b).times(factor))
+  expect first.gcd(second) == Whole(Int(a).gcd(b)).times(factor)
+}
+
 test "fractions are written in their lowest terms" {
   expect fraction_text(Whole(-14), Whole(4)) == "-7/2"
   expect fraction_text(Whole(12), Whole(4)) == "3"
