@@ -5,7 +5,7 @@ import ./level { Block }
 import ./shape { Shape }
 import ./space { Ideal }
 import ./trim { encloses }
-import ./twins { likeness_of }
+import ./twins { are_in_one_entity, are_twins }
 
 // A position is a block's place in the whole level's list.
 pub type Fate =
@@ -17,15 +17,6 @@ pub type Fate =
 
 pub fn Fate.stays(self) -> Bool { self is :kept | :kept_inside(_) }
 
-// The world and its groups count as one entity, and every other entity stands alone.
-spec fn are_in_one_entity(block: Block, other: Block) -> Bool {
-  if block.is_in_world {
-    other.is_in_world
-  } else {
-    not other.is_in_world and block.entity == other.entity
-  }
-}
-
 // True if the second block can stand in for the first, so that nothing is lost without it.
 pub spec fn is_covered_by(block: Shape, other: Shape) -> Bool {
   are_in_one_entity(block.block, other.block)
@@ -33,13 +24,6 @@ pub spec fn is_covered_by(block: Shape, other: Shape) -> Bool {
       any like in other.needed { like.material == face.material }
     })
     and block.is_within(other)
-}
-
-spec fn are_twins(block: Shape, other: Shape) -> Bool {
-  are_in_one_entity(block.block, other.block)
-    and block.kind.has_volume()
-    and other.kind.has_volume()
-    and likeness_of(block).sides == likeness_of(other).sides
 }
 
 spec fn is_safe(shapes: [Shape], fates: [Fate], at: Int) -> Bool {
@@ -74,7 +58,7 @@ pub fn decide(shapes: [Shape]) -> List<Fate> {
   prove every at, first in firsts {
     if shapes[at].kind.has_volume() { is_covered_by(shapes[at], shapes[first]) }
   } by {
-    twin_covers(shapes[at], shapes[first], likeness_of(shapes[at]))
+    if shapes[at].kind.has_volume() { twins.twins_have_one_look(shapes[at], shapes[first]) }
   }
 
   var has_copy = List.filled(shapes.size, false)
@@ -99,13 +83,6 @@ pub fn decide(shapes: [Shape]) -> List<Fate> {
     host = hosts.find(at, is_anchor, :same_stuff) else return hosts.staying(at, is_anchor)
     :buried_in(host)
   })
-}
-
-proof fn twin_covers(block: Shape, twin: Shape, likeness: twins.Likeness) {
-  require block.kind.has_volume(), twins.describes(likeness, block), twins.describes(likeness, twin)
-  claim is_covered_by(block, twin)
-
-  prove twins.faces_match(twin.needed, block.needed)
 }
 
 // True if they have one owner, and all of their faces have one material. If there were several,

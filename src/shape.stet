@@ -39,6 +39,14 @@ pub fn Shape.new(block: Block) -> Shape {
   Shape { block, kind, outline: outline.outline_of(level.planes_of(needed)), needed, useless }
 }
 
+pub proof fn needed_planes_bound_it(shape: Shape) {
+  require shape.kind.has_volume()
+  claim solid.has_volume(level.planes_of(shape.needed))
+  claim every point: Ideal {
+    search.holds(level.planes_of(shape.needed), point) == encloses(shape.block.faces, point)
+  }
+}
+
 // True if every point of this block is one of the other's too.
 pub spec fn Shape.is_within(self, outer: Shape) -> Bool {
   opaque

@@ -148,9 +148,16 @@ pub proof fn lowest_terms_are_unique(a: Vector, a_factor: Int, b: Vector, b_fact
 }
 
 // An order in which to sort planes. It has no meaning in space.
+pub spec fn Ideal.sorts_before(self, other: Ideal) -> Bool {
+  (@x, @y, @z, @w) < (other.x, other.y, other.z, other.w)
+}
+
 pub fn Vector.sorts_before(self, other: Vector) -> Bool {
-  gap = @blend(Whole(1), other, Whole(-1))
-  (gap.x.sign(), gap.y.sign(), gap.z.sign(), gap.w.sign()) < (0, 0, 0, 0)
+  claim result == @ideal().sorts_before(other.ideal())
+  claim never panics  // A sort is only proved if its comparison returns for every pair.
+
+  (@x.compare(other.x), @y.compare(other.y), @z.compare(other.z), @w.compare(other.w))
+    < (0, 0, 0, 0)
 }
 
 // Returns the direction that's at right angles to both, by the right-hand rule. It ignores w.

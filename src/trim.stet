@@ -15,7 +15,7 @@ pub spec fn is_needed(faces: [Face], at: Int) -> Bool {
   any point: Ideal { cuts_off_alone(faces, at, point) }
 }
 
-spec fn cuts_off_alone(faces: [Face], at: Int, point: Ideal) -> Bool {
+pub spec fn cuts_off_alone(faces: [Face], at: Int, point: Ideal) -> Bool {
   point.w >= 0 and every i, face in faces { (face.plane.ideal().dot(point) > 0) == (i == at) }
 }
 

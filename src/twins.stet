@@ -1,39 +1,53 @@
 // Finds identical blocks. A solid with a volume has just one set of needed planes, however its
 // points were chosen, so two blocks are identical if those match, each with the same material.
-import ./level { Face, Material, Owner }
+part proofs/twins
+
+import ./convex
+import ./level { Block, Face, Material, Owner }
 import ./shape { Shape }
 import ./space { Plane }
 
-pub data Side { plane: Plane, material: Material }
-
-// Twins, and only twins, have the same likeness.
-pub data Likeness { owner: Owner, has_volume: Bool, sides: List<Side> }
-
-// True if each face of the first list has one in the second with the same plane and material.
-pub spec fn faces_match(faces: [Face], others: [Face]) -> Bool {
-  every face in faces {
-    any other in others {
-      other.plane == face.plane and other.material == face.material
-    }
+// The world and its groups count as one entity, and every other entity stands alone.
+pub spec fn are_in_one_entity(block: Block, other: Block) -> Bool {
+  if block.is_in_world {
+    other.is_in_world
+  } else {
+    not other.is_in_world and block.entity == other.entity
   }
 }
 
-pub spec fn describes(likeness: Likeness, shape: Shape) -> Bool {
-  likeness.owner == shape.block.owner()
-    and likeness.has_volume == shape.kind.has_volume()
-    and (every face in shape.needed {
-      any side in likeness.sides { side.plane == face.plane and side.material == face.material }
-    })
-    and (every side in likeness.sides {
-      any face in shape.needed { side.plane == face.plane and side.material == face.material }
-    })
+// True if they're in one entity and have the same solid, with the same material on each side of it.
+pub spec fn are_twins(block: Shape, other: Shape) -> Bool {
+  opaque
+
+  are_in_one_entity(block.block, other.block)
+    and block.kind.has_volume()
+    and other.kind.has_volume()
+    and block.is_within(other)
+    and other.is_within(block)
+    and every face in block.needed {
+      every like in other.needed {
+        if convex.divide_alike(face.plane, like.plane) { face.material == like.material }
+      }
+    }
 }
 
-pub fn likeness_of(shape: Shape) -> Likeness {
+data Side { plane: Plane, material: Material }
+
+// Twins, and only twins, have the same likeness.
+data Likeness { owner: Owner, has_volume: Bool, sides: List<Side> }
+
+fn likeness_of(shape: Shape) -> Likeness {
   claim describes(result, shape)
 
   var sides = shape.needed.map(face => Side { plane: face.plane, material: face.material })
+  proof planes_differ(shape)
+  prove have_own_planes(sides)
+  prove is_strict_weak_order(sides, comes_before)
   sides.sort_with((a, b) => a.plane.sorts_before(b.plane))
+  prove have_own_planes(sides)
+  prove sides.sorted(comes_before)
+  proof order_is_strict(sides)
   Likeness { owner: shape.block.owner(), has_volume: shape.kind.has_volume(), sides }
 }
 
@@ -41,14 +55,23 @@ pub fn likeness_of(shape: Shape) -> Likeness {
 pub fn first_twins(shapes: [Shape]) -> List<Size> {
   claim result.size == shapes.size
   claim every at, first in result { first <= at and result[first] == first }
-  claim every at, first in result { likeness_of(shapes[first]) == likeness_of(shapes[at]) }
   claim every a in 0..shapes.size {
     every b in 0..shapes.size {
-      if likeness_of(shapes[a]) == likeness_of(shapes[b]) { result[a] == result[b] }
+      are_twins(shapes[a], shapes[b]) == (shapes[a].kind.has_volume() and result[a] == result[b])
     }
   }
 
-  first_equals(shapes.map(likeness_of))
+  likenesses = shapes.map(likeness_of)
+  prove every a in 0..shapes.size {
+    every b in 0..shapes.size {
+      are_twins(shapes[a], shapes[b])
+        == (shapes[a].kind.has_volume() and likenesses[a] == likenesses[b])
+    }
+  } by {
+    likeness_tells_twins(shapes[a], likenesses[a], shapes[b], likenesses[b])
+  }
+
+  first_equals(likenesses)
 }
 
 fn first_equals(items: [Likeness]) -> List<Size> {

@@ -90,11 +90,24 @@ pub fn Whole.sign(self) -> Int {
   }
 }
 
+// Returns -1, 0 or 1.
+pub fn Whole.compare(self, other: Whole) -> Int {
+  claim result
+    == if @value() < other.value() { -1 } else if @value() == other.value() { 0 } else { 1 }
+  claim never panics
+
+  match (self, other) {
+    (:small(a), :small(b)) => if a < b { -1 } else if a == b { 0 } else { 1 }
+    (:large(a), :small(_)) => a.sign()
+    (:small(_), :large(b)) => -b.sign()
+    (:large(a), :large(b)) => a.compare(b)
+  }
+}
+
 pub fn Whole.is_below(self, other: Whole) -> Bool {
   claim result == (@value() < other.value())
 
-  if self is :small(a) and other is :small(b) { return a < b }
-  @widened().compare(other.widened()) < 0
+  @compare(other) < 0
 }
 
 // Divides, and rounds down.
