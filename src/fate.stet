@@ -17,31 +17,58 @@ pub type Fate =
 
 pub fn Fate.stays(self) -> Bool { self is :kept | :kept_inside(_) }
 
-// True if the second block can stand in for the first, so that nothing is lost without it.
-pub spec fn is_covered_by(block: Shape, other: Shape) -> Bool {
-  are_in_one_entity(block.block, other.block)
-    and (every face in block.needed {
-      any like in other.needed { like.material == face.material }
-    })
-    and block.is_within(other)
+// An open-ended block is going to be repaired, so it neither buries nor is buried.
+pub spec fn is_buried_in(inner: Shape, outer: Shape) -> Bool {
+  inner.kind is :closed and outer.kind is :closed and inner.is_within(outer)
 }
 
-spec fn is_safe(shapes: [Shape], fates: [Fate], at: Int) -> Bool {
+// True if they're in one entity, and all the needed faces of both have one material.
+pub spec fn are_one_stuff(block: Shape, other: Shape) -> Bool {
+  opaque
+
+  are_in_one_entity(block.block, other.block) and any sample in other.needed {
+    (every face in block.needed { face.material == sample.material })
+      and every face in other.needed { face.material == sample.material }
+  }
+}
+
+// True if what a block's fate says of it is so.
+pub spec fn is_deserved(shapes: [Shape], fates: [Fate], at: Int) -> Bool {
   require 0 <= at < shapes.size, fates.size == shapes.size
 
+  shape = shapes[at]
   match fates[at] {
-    :kept | :kept_inside(_) => shapes[at].kind.has_volume()
-    :no_volume => not shapes[at].kind.has_volume()
-    :copy_of(other) | :buried_in(other) =>
-      other < shapes.size and fates[other].stays() and is_covered_by(shapes[at], shapes[other])
+    :kept => shape.kind.has_volume()
+    :kept_inside(host) => host < shapes.size
+      and host != at
+      and fates[host].stays()
+      and is_buried_in(shape, shapes[host])
+    :no_volume => not shape.kind.has_volume()
+    :copy_of(first) => first < at and fates[first].stays() and are_twins(shapes[first], shape)
+    :buried_in(host) => host < shapes.size
+      and fates[host].stays()
+      and is_buried_in(shape, shapes[host])
+      and are_one_stuff(shape, shapes[host])
+  }
+}
+
+// True if some block that stays, in the same entity, fills all of this one's space.
+spec fn is_still_filled(shapes: [Shape], fates: [Fate], shape: Shape) -> Bool {
+  require fates.size == shapes.size
+
+  any at, other in shapes {
+    fates[at].stays() and are_in_one_entity(shape.block, other.block) and shape.is_within(other)
   }
 }
 
 pub fn decide(shapes: [Shape]) -> List<Fate> {
   claim result.size == shapes.size
+  claim every at in 0..shapes.size { is_deserved(shapes, result, at) }
 
   // Cleaning never opens a hole.
-  claim every at in 0..shapes.size { is_safe(shapes, result, at) }
+  claim every shape in shapes {
+    if shape.kind.has_volume() { is_still_filled(shapes, result, shape) }
+  }
 
   // Of any two twins, the later one goes, and it goes as a copy of a twin that stays.
   claim every later in 0..shapes.size {
@@ -55,12 +82,6 @@ pub fn decide(shapes: [Shape]) -> List<Fate> {
   }
 
   firsts = twins.first_twins(shapes)
-  prove every at, first in firsts {
-    if shapes[at].kind.has_volume() { is_covered_by(shapes[at], shapes[first]) }
-  } by {
-    if shapes[at].kind.has_volume() { twins.twins_have_one_look(shapes[at], shapes[first]) }
-  }
-
   var has_copy = List.filled(shapes.size, false)
   for at, first in firsts {
     invariant every done in 0..at { firsts[done] == done or has_copy[firsts[done]] }
@@ -76,23 +97,35 @@ pub fn decide(shapes: [Shape]) -> List<Fate> {
     is_host[at] and hosts.find(at, is_host, :same_stuff) is none
   })
 
-  parallel.filled_by(shapes.size, at => {
+  fates = parallel.filled_by(shapes.size, at => {
     if not shapes[at].kind.has_volume() { return Fate.no_volume }
     if firsts[at] != at { return :copy_of(firsts[at]) }
     if is_anchor[at] or has_copy[at] { return hosts.staying(at, is_anchor) }
     host = hosts.find(at, is_anchor, :same_stuff) else return hosts.staying(at, is_anchor)
     :buried_in(host)
   })
+
+  prove every at in 0..shapes.size { is_deserved(shapes, fates, at) }
+  prove every at, shape in shapes {
+    if shape.kind.has_volume() { is_still_filled(shapes, fates, shape) }
+  } by {
+    deserved_fate_opens_no_hole(shapes, fates, at)
+  }
+
+  fates
+}
+
+proof fn deserved_fate_opens_no_hole(shapes: [Shape], fates: [Fate], at: Int) {
+  require 0 <= at < shapes.size, fates.size == shapes.size, is_deserved(shapes, fates, at)
+  claim if shapes[at].kind.has_volume() { is_still_filled(shapes, fates, shapes[at]) }
+
+  prove shapes[at].is_within(shapes[at])
 }
 
 // True if they have one owner, and all of their faces have one material. If there were several,
 // the inner block might show its own where it touches the outer one's surface.
 pub fn is_same_stuff(inner: Shape, outer: Shape) -> Bool {
-  claim if result {
-    are_in_one_entity(inner.block, outer.block) and every face in inner.needed {
-      any like in outer.needed { like.material == face.material }
-    }
-  }
+  claim result == are_one_stuff(inner, outer)
 
   sample = outer.needed.first() else return false
   inner.block.owner() == outer.block.owner()
@@ -103,10 +136,17 @@ pub fn is_same_stuff(inner: Shape, outer: Shape) -> Bool {
 // The blocks that may have another inside them: the closed ones that aren't copies. An open-ended
 // block is going to be repaired, so nothing may rely on its being there.
 type Hosts { shapes: [Shape], boxes: List<Bounds?>, tree: BoxTree }
+  claim @boxes.size == @shapes.size
+  claim every at, box in @boxes { box is none or @shapes[at].kind is :closed }
 
 type Wanted = same_stuff | any_stuff
 
+spec fn are_closed(shapes: [Shape], among: [Bool]) -> Bool {
+  among.size == shapes.size and every at, shape in shapes { not among[at] or shape.kind is :closed }
+}
+
 fn Hosts.new(shapes: [Shape], is_host: [Bool]) -> Hosts {
+  proved require are_closed(shapes, is_host)
   claim result.shapes == shapes
 
   boxes = List.filled_by(shapes.size, at => {
@@ -116,13 +156,20 @@ fn Hosts.new(shapes: [Shape], is_host: [Bool]) -> Hosts {
   Hosts { shapes, tree: BoxTree(boxes), boxes }
 }
 
+spec fn is_host_of(shapes: [Shape], host: Int, at: Int, wanted: Wanted) -> Bool {
+  require 0 <= host < shapes.size, 0 <= at < shapes.size
+
+  host != at
+    and is_buried_in(shapes[at], shapes[host])
+    and if wanted is :same_stuff { are_one_stuff(shapes[at], shapes[host]) }
+}
+
 // Returns another block, from `among`, that fills this one.
 fn Hosts.find(self, at: Size, among: [Bool], wanted: Wanted) -> Size? {
   require at < @shapes.size, among.size == @shapes.size
+  proved require are_closed(@shapes, among)
   claim if result is some(host) {
-    host < among.size
-      and among[host]
-      and if wanted is :same_stuff { is_covered_by(@shapes[at], @shapes[host]) }
+    host < among.size and among[host] and is_host_of(@shapes, host, at, wanted)
   }
 
   for other in @tree.around(try @boxes[at]) {
@@ -135,7 +182,11 @@ fn Hosts.find(self, at: Size, among: [Bool], wanted: Wanted) -> Size? {
 }
 
 fn Hosts.staying(self, at: Size, among: [Bool]) -> Fate {
+  proved require at < @shapes.size and are_closed(@shapes, among)
   claim result.stays()
+  claim if result is :kept_inside(host) {
+    host < among.size and among[host] and is_host_of(@shapes, host, at, :any_stuff)
+  }
 
   if @find(at, among, :any_stuff) is some(host) { :kept_inside(host) } else { :kept }
 }
