@@ -60,7 +60,7 @@ pub proof fn one_side_has_one_plane(a: Plane, b: Plane, outside: Ideal) {
   space.lowest_terms_are_unique(a, b.ideal().dot(outside), b, a.ideal().dot(outside))
 }
 
-proof fn heights_are_proportional(a: Ideal, b: Ideal, outside: Ideal, other: Ideal) {
+pub proof fn heights_are_proportional(a: Ideal, b: Ideal, outside: Ideal, other: Ideal) {
   require every point: Ideal {
     if a.dot(point) == 0 { b.dot(point) <= 0 }
   }

@@ -1,7 +1,12 @@
 // Recovers a block's corners and faces. Each pair of planes meets in a line, and what the other
 // planes leave of that line is an edge.
+part proofs/outline
+
+import ./convex
+import ./corners as geometry { has_edge_at, is_corner, is_on_both, is_same_point }
 import ./search { is_inside }
-import ./space { Plane, Point, Vector }
+import ./solid
+import ./space { Ideal, Plane, Point, Vector }
 import ./whole { Whole }
 
 pub data Outline {
@@ -12,29 +17,53 @@ pub data Outline {
 // Either end may be a direction. The edge runs clockwise around its right face.
 data Edge { from: Point, to: Point, left: Size, right: Size }
 
-pub spec fn is_point_of(point: Point, planes: [Plane]) -> Bool {
-  point.w.value() > 0 and is_inside(point.ideal(), planes)
+// True if the list has all of the solid's corners, and nothing else.
+pub spec fn are_corners_of(points: [Point], planes: [Plane]) -> Bool {
+  (every point in points { is_corner(planes, point.ideal()) }) and every corner: Ideal {
+    if is_corner(planes, corner) {
+      any point in points { is_same_point(point.ideal(), corner) }
+    }
+  }
 }
 
-// The block has to have a volume and no useless planes, so that each edge has just two faces.
+// The block has to have no useless planes, so that each edge has just two faces.
 pub fn outline_of(planes: [Plane]) -> Outline {
-  claim every corner in result.corners { is_point_of(corner, planes) }
+  proved require solid.has_volume(planes)
+  claim are_corners_of(result.corners, planes)
 
   edges = edges_of(planes)
   corners = corners_of(edges)
+  prove every corner: Ideal {
+    if is_corner(planes, corner) { geometry.has_an_edge(planes, corner) }
+  } by {
+    geometry.solid_has_edges(planes, corner)
+  }
+
   Outline { corners, faces: faces_of(edges, corners, planes.size) }
 }
 
 fn edges_of(planes: [Plane]) -> List<Edge> {
-  claim every edge in result {
-    is_inside(edge.from.ideal(), planes) and is_inside(edge.to.ideal(), planes)
+  claim every edge in result { is_end(planes, edge.from) and is_end(planes, edge.to) }
+  claim every left in 0..planes.size {
+    every right in 0..left { has_ends_of(result, planes, planes[left], planes[right]) }
   }
 
   var edges = List<Edge>()
   for left in 0..planes.size {
+    invariant every edge in edges { is_end(planes, edge.from) and is_end(planes, edge.to) }
+    invariant every done in 0..left {
+      every right in 0..done { has_ends_of(edges, planes, planes[done], planes[right]) }
+    }
+
     for right in 0..left {
-      ray = first_ray(planes[left], planes[right], planes) else continue
-      (from, to) = clipped(ray.0, ray.1, planes) else continue
+      invariant every edge in edges { is_end(planes, edge.from) and is_end(planes, edge.to) }
+      invariant every done in 0..left {
+        every other in 0..done { has_ends_of(edges, planes, planes[done], planes[other]) }
+      }
+
+      invariant every done in 0..right { has_ends_of(edges, planes, planes[left], planes[done]) }
+
+      (from, to) = edge_between(planes[left], planes[right], planes) else continue
       edges.push(Edge { from, to, left, right })
     }
   }
@@ -42,47 +71,92 @@ fn edges_of(planes: [Plane]) -> List<Edge> {
   edges
 }
 
+// Returns the part of two planes' line that's inside all of the planes, unless it has no length.
+fn edge_between(left: Plane, right: Plane, planes: [Plane]) -> (Point, Point)? {
+  proved require planes.has(left) and planes.has(right)
+  claim if result is some((from, to)) { is_end(planes, from) and is_end(planes, to) }
+  claim every corner: Ideal {
+    if is_corner(planes, corner) and has_edge_at(planes, left, right, corner) {
+      result is some((from, to))
+        and (is_same_point(from.ideal(), corner) or is_same_point(to.ideal(), corner))
+    }
+  }
+
+  ray = try first_ray(left, right, planes)
+  var from = take ray.0, to = take ray.1
+  for at, plane in planes {
+    invariant is_inside(from.ideal(), planes[..at]) and is_inside(to.ideal(), planes[..at])
+    invariant spans_edge(planes, left, right, from.ideal(), to.ideal())
+
+    (from_side, to_side) = (plane.dot(from).sign(), plane.dot(to).sign())
+    if from_side <= 0 and to_side <= 0 { continue }
+    if from_side >= 0 and to_side >= 0 {
+      proof cut_leaves_no_edge(planes, left, right, plane, from.ideal(), to.ideal())
+      return none
+    }
+
+    spec (start, end) = (from.ideal(), to.ideal())
+    if from_side > 0 {
+      from = crossing(plane, to, from)
+      proof cut_spans_edge(planes, left, right, plane, end, start, from.ideal())
+    } else {
+      to = crossing(plane, from, to)
+      proof cut_spans_edge(planes, left, right, plane, start, end, to.ideal())
+    }
+  }
+
+  ends = (from.reduced(), to.reduced())
+  proof ends_are_corners(planes, left, right, from.ideal(), to.ideal(), ends.0, ends.1)
+  ends
+}
+
 // Returns the ends of the half of a line that's inside the first plane to cross it.
 fn first_ray(left: Plane, right: Plane, planes: [Plane]) -> (Point, Point)? {
+  claim if result is some((from, to)) { spans_edge(planes, left, right, from.ideal(), to.ideal()) }
+  claim if result is none {
+    every corner: Ideal {
+      not (is_corner(planes, corner) and has_edge_at(planes, left, right, corner))
+    }
+  }
+
   forward = left.cross(right)
   if forward.is_zero() { return none }
-  across = try planes.first_where(plane => plane.dot(forward).sign() != 0)
+  across = planes.first_where(plane => plane.dot(forward).sign() != 0) else {
+    proof endless_line_has_no_corner(planes, forward.ideal())
+    return none
+  }
+
   point = meeting_point(left, right, across)
-  if across.dot(forward).sign() < 0 { (point, forward) } else { (forward.flipped(), point) }
+  if across.dot(forward).sign() < 0 {
+    proof ray_spans_edge(planes, left, right, across, point.ideal(), forward.ideal(), 1)
+    return (point, forward)
+  }
+
+  backward = forward.flipped()
+  proof ray_spans_edge(planes, left, right, across, point.ideal(), backward.ideal(), -1)
+  (backward, point)
 }
 
 // Cramer's rule, for three planes that meet in one point.
 fn meeting_point(a: Plane, b: Plane, c: Plane) -> Point {
+  proved require c.ideal().dot(a.ideal().cross(b.ideal())) != 0
+  claim result.w.value() > 0
+    and is_on_both(a, b, result.ideal())
+    and c.ideal().dot(result.ideal()) == 0
+
   ab = a.cross(b)
   sum = b.cross(c).blend(a.w, c.cross(a), b.w).blend(Whole(1), ab, c.w)
   point = Vector { ..sum, w: c.dot(ab).negated() }
+  proof cramers_rule(a.ideal(), b.ideal(), c.ideal(), point.ideal())
   if point.w.sign() < 0 { point.flipped() } else { point }
-}
-
-// Returns the part of a segment that's inside all of the planes, unless it has no length.
-fn clipped(take start: Point, take end: Point, planes: [Plane]) -> (Point, Point)? {
-  claim if result is some((from, to)) {
-    is_inside(from.ideal(), planes) and is_inside(to.ideal(), planes)
-  }
-
-  var from = start, to = end
-  for at, plane in planes {
-    invariant is_inside(from.ideal(), planes[..at]) and is_inside(to.ideal(), planes[..at])
-
-    (from_side, to_side) = (plane.dot(from).sign(), plane.dot(to).sign())
-    if from_side <= 0 and to_side <= 0 { continue }
-    if from_side >= 0 and to_side >= 0 { return none }
-    if from_side > 0 { from = crossing(plane, to, from) } else { to = crossing(plane, from, to) }
-  }
-
-  (from.reduced(), to.reduced())
 }
 
 // Returns the point at which a segment leaves a plane.
 fn crossing(plane: Plane, inside: Point, outside: Point) -> Point {
   proved require plane.ideal().dot(inside.ideal()) < 0 < plane.ideal().dot(outside.ideal())
+  claim is_crossing(plane, inside.ideal(), outside.ideal(), result.ideal())
   claim plane.ideal().dot(result.ideal()) == 0
-  claim every other: space.Ideal {
+  claim every other: Ideal {
     if other.dot(inside.ideal()) <= 0 and other.dot(outside.ideal()) <= 0 {
       other.dot(result.ideal()) <= 0
     }
@@ -90,7 +164,7 @@ fn crossing(plane: Plane, inside: Point, outside: Point) -> Point {
 
   (height, depth) = (plane.dot(outside), plane.dot(inside).negated())
   point = inside.blend(height, outside, depth)
-  prove every other: space.Ideal {
+  prove every other: Ideal {
     other.dot(point.ideal())
       == height.value() * other.dot(inside.ideal()) + depth.value() * other.dot(outside.ideal())
   }
@@ -101,6 +175,11 @@ fn crossing(plane: Plane, inside: Point, outside: Point) -> Point {
 fn corners_of(edges: [Edge]) -> List<Point> {
   claim every corner in result {
     corner.w.value() > 0 and any edge in edges { corner == edge.from or corner == edge.to }
+  }
+
+  claim every edge in edges {
+    (edge.from.w.value() <= 0 or result.has(edge.from))
+      and (edge.to.w.value() <= 0 or result.has(edge.to))
   }
 
   var corners = List<Point>()

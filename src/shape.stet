@@ -19,6 +19,10 @@ pub type Shape {
   claim every corner in @outline.corners {
     corner.w.value() > 0 and encloses(@block.faces, corner.ideal())
   }
+  // No corner of the cleaned block is missed, and none is invented.
+  claim if @kind.has_volume() {
+    outline.are_corners_of(@outline.corners, level.planes_of(@needed))
+  }
   claim @kind.has_volume() == solid.has_volume(level.planes_of(@block.faces))
   // The solid is the same without the useless faces.
   claim if @kind.has_volume() {

@@ -97,6 +97,7 @@ pub fn Vector.blend(self, weight: Whole, other: Vector, other_weight: Whole) -> 
 // Returns the other side of a plane, or the opposite of a direction.
 pub fn Vector.flipped(self) -> Vector {
   claim every other: Ideal { result.ideal().dot(other) == -@ideal().dot(other) }
+  claim result.ideal() == @ideal().scaled(-1)
 
   Vector { x: @x.negated(), y: @y.negated(), z: @z.negated(), w: @w.negated() }
 }
