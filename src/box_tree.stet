@@ -4,6 +4,13 @@ import ./whole { Whole }
 
 pub data Bounds { low: [Whole; 3], high: [Whole; 3] }
 
+pub spec fn Bounds.surrounds(self, inner: Bounds) -> Bool {
+  every axis in 0..3 {
+    @low[axis].value() <= inner.low[axis].value()
+      and inner.high[axis].value() <= @high[axis].value()
+  }
+}
+
 // Both ends are rounded down, so if one block is inside another, so are its bounds.
 pub fn bounds_of(corners: [Point]) -> Bounds? {
   var all: Bounds? = none
@@ -18,6 +25,11 @@ pub fn bounds_of(corners: [Point]) -> Bounds? {
 }
 
 fn Bounds.joined(self, other: Bounds) -> Bounds {
+  claim every axis in 0..3 {
+    result.low[axis].value() == min(@low[axis].value(), other.low[axis].value())
+      and result.high[axis].value() == max(@high[axis].value(), other.high[axis].value())
+  }
+
   var both = copy self
   for axis in 0..3 {
     if other.low[axis].is_below(@low[axis]) { both.low[axis] = other.low[axis] }
@@ -28,6 +40,8 @@ fn Bounds.joined(self, other: Bounds) -> Bounds {
 }
 
 fn Bounds.is_around(self, inner: Bounds) -> Bool {
+  claim result == @surrounds(inner)
+
   for axis in 0..3 {
     if inner.low[axis].is_below(@low[axis]) or @high[axis].is_below(inner.high[axis]) {
       return false
@@ -55,10 +69,41 @@ pub type BoxTree { nodes: List<Node> }
 data Node { bounds: Bounds, contents: Contents }
 type Contents = item(Size) | halves(BoxTree)
 
+// True if a search for boxes around `inner` gets as far as this item.
+pub spec fn BoxTree.leads_to(self, item: Int, inner: Bounds) -> Bool {
+  any node in @nodes { node.leads_to(item, inner) }
+}
+
+spec fn Node.leads_to(self, item: Int, inner: Bounds) -> Bool {
+  @bounds.surrounds(inner) and match @contents {
+    :item(own) => own == item
+    :halves(tree) => tree.leads_to(item, inner)
+  }
+}
+
+// True if a search leads to each item whose box is around the one that it's given.
+pub spec fn BoxTree.indexes(self, boxes: [Bounds?]) -> Bool {
+  every item, box in boxes {
+    every inner: Bounds {
+      if box is some(bounds) and bounds.surrounds(inner) { @leads_to(item, inner) }
+    }
+  }
+}
+
 // An item is a position in `boxes`. One that has no box is left out.
 pub fn BoxTree.new(boxes: [Bounds?]) -> BoxTree {
+  claim result.indexes(boxes)
+
   var leaves = List<Node>()
   for at, box in boxes {
+    invariant every done in 0..at {
+      if boxes[done] is some(bounds) {
+        any leaf in leaves {
+          leaf.bounds == bounds and leaf.contents is :item(item) and item == done
+        }
+      }
+    }
+
     if box is some(bounds) { leaves.push(Node { bounds, contents: :item(at) }) }
   }
 
@@ -67,10 +112,20 @@ pub fn BoxTree.new(boxes: [Bounds?]) -> BoxTree {
 
 fn grouped(take leaves: List<Node>) -> Node {
   require leaves.size > 0
+  claim every item: Size {
+    every inner: Bounds {
+      if any leaf in old leaves { leaf.leads_to(item, inner) } { result.leads_to(item, inner) }
+    }
+  }
 
   if leaves.size == 1 { return leaves.remove(0) }
   var bounds = copy leaves[0].bounds
-  for leaf in leaves { bounds = bounds.joined(leaf.bounds) }
+  for at, leaf in leaves {
+    invariant every done in leaves[..at] { bounds.surrounds(done.bounds) }
+
+    bounds = bounds.joined(leaf.bounds)
+  }
+
   axis = bounds.longest_axis()
   leaves.sort_with((a, b) => a.bounds.twice_center(axis).is_below(b.bounds.twice_center(axis)))
   upper = leaves.split_off(leaves.size / 2)
@@ -79,13 +134,27 @@ fn grouped(take leaves: List<Node>) -> Node {
 
 // Returns the items whose boxes are around `inner`.
 pub fn BoxTree.around(self, inner: Bounds) -> List<Size> {
+  claim every item: Size {
+    if @leads_to(item, inner) { result.has(item) }
+  }
+
   var items = List<Size>()
   @collect_around(inner, edit items)
   items
 }
 
 fn BoxTree.collect_around(self, inner: Bounds, edit items: List<Size>) {
-  for node in @nodes {
+  claim every item: Size {
+    if (old items).has(item) or @leads_to(item, inner) { items.has(item) }
+  }
+
+  for at, node in @nodes {
+    invariant every item: Size {
+      if (old items).has(item) or any done in @nodes[..at] { done.leads_to(item, inner) } {
+        items.has(item)
+      }
+    }
+
     if not node.bounds.is_around(inner) { continue }
     match node.contents {
       :item(item) => items.push(item)
