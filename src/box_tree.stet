@@ -1,5 +1,5 @@
 // Finds the bounding boxes that are around a given one, without trying every box in the level.
-import ./space { Point }
+import ./space { Ideal, Point }
 import ./whole { Whole }
 
 pub data Bounds { low: [Whole; 3], high: [Whole; 3] }
@@ -11,17 +11,79 @@ pub spec fn Bounds.surrounds(self, inner: Bounds) -> Bool {
   }
 }
 
+// Has the sign of a point's coordinate on this axis, less `mark`.
+pub spec fn past(point: Ideal, axis: Int, mark: Int) -> Int {
+  (if axis == 0 { point.x } else if axis == 1 { point.y } else { point.z }) - mark * point.w
+}
+
+// True if `low` and `high` are the least and the greatest coordinates on this axis, rounded down.
+pub spec fn are_extremes(corners: [Point], axis: Int, low: Int, high: Int) -> Bool {
+  (every corner in corners { past(corner.ideal(), axis, low) >= 0 })
+    and (any corner in corners { past(corner.ideal(), axis, low + 1) < 0 })
+    and (any corner in corners { past(corner.ideal(), axis, high) >= 0 })
+    and every corner in corners { past(corner.ideal(), axis, high + 1) < 0 }
+}
+
+pub spec fn Bounds.fit(self, corners: [Point]) -> Bool {
+  every axis in 0..3 {
+    are_extremes(corners, axis, @low[axis].value(), @high[axis].value())
+  }
+}
+
 // Both ends are rounded down, so if one block is inside another, so are its bounds.
 pub fn bounds_of(corners: [Point]) -> Bounds? {
+  proved require every corner in corners { corner.w.value() > 0 }
+  claim if result is some(bounds) { bounds.fit(corners) } else { corners.is_empty() }
+
   var all: Bounds? = none
-  for corner in corners {
+  for at, corner in corners {
+    invariant if all is some(earlier) { earlier.fit(corners[..at]) } else { at == 0 }
+
     Point { x, y, z, w } = corner
     cell = [x.floor_div(w), y.floor_div(w), z.floor_div(w)]
     bounds = Bounds { low: cell, high: cell }
-    all = if all is some(earlier) { earlier.joined(bounds) } else { bounds }
+    prove bounds.fit([corner])
+    if all is some(earlier) {
+      both = earlier.joined(bounds)
+      prove every axis in 0..3 {
+        are_extremes(corners[..at + 1], axis, both.low[axis].value(), both.high[axis].value())
+      } by {
+        extremes_grow(
+          corners[..at + 1],
+          axis,
+          earlier.low[axis].value(),
+          earlier.high[axis].value(),
+          bounds.low[axis].value(),
+        )
+      }
+
+      all = both
+    } else {
+      all = bounds
+    }
   }
 
   all
+}
+
+pub proof fn later_mark_is_less_passed(point: Ideal, axis: Int, mark: Int, later: Int) {
+  require point.w > 0
+  claim if mark <= later { past(point, axis, later) <= past(point, axis, mark) }
+}
+
+proof fn extremes_grow(corners: [Point], axis: Int, low: Int, high: Int, cell: Int) {
+  require corners.size > 0, every corner in corners { corner.w.value() > 0 }
+  require are_extremes(corners[..corners.size - 1], axis, low, high)
+  require are_extremes([corners[corners.size - 1]], axis, cell, cell)
+  claim are_extremes(corners, axis, min(low, cell), max(high, cell))
+
+  prove every corner in corners {
+    past(corner.ideal(), axis, min(low, cell)) >= 0
+      and past(corner.ideal(), axis, max(high, cell) + 1) < 0
+  } by {
+    later_mark_is_less_passed(corner.ideal(), axis, min(low, cell), max(low, cell))
+    later_mark_is_less_passed(corner.ideal(), axis, min(high, cell) + 1, max(high, cell) + 1)
+  }
 }
 
 fn Bounds.joined(self, other: Bounds) -> Bounds {

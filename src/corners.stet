@@ -282,3 +282,79 @@ proof fn second_turn_finds_an_edge(
     prove planes.has(left) and planes.has(right)
   }
 }
+
+// True if the second point is on or outside `limit` whenever the first is, and likewise outside it.
+pub spec fn reaches_as_far(limit: Ideal, point: Ideal, other: Ideal) -> Bool {
+  (limit.dot(point) < 0 or limit.dot(other) >= 0)
+    and (limit.dot(point) <= 0 or limit.dot(other) > 0)
+}
+
+pub spec fn has_corner_as_far(planes: [Plane], limit: Ideal, point: Ideal) -> Bool {
+  any corner: Ideal {
+    is_corner(planes, corner) and reaches_as_far(limit, point, corner)
+  }
+}
+
+spec fn planes_missed(planes: [Plane], point: Ideal) -> Int {
+  planes.count(plane => plane.ideal().dot(point) != 0)
+}
+
+proof fn fewer_planes_are_missed(planes: [Plane], point: Ideal, next: Ideal) {
+  require runs_along(planes, point, next)
+  decreases planes.size
+  claim planes_missed(planes, next) <= planes_missed(planes, point)
+  claim if not runs_along(planes, next, point) {
+    planes_missed(planes, next) < planes_missed(planes, point)
+  }
+
+  if planes.size > 0 {
+    fewer_planes_are_missed(planes[..planes.size - 1], point, next)
+  }
+}
+
+// No point of a closed solid is further out than all of its corners. A point that isn't a corner
+// can move along the planes that it's on, without going back, until it's on one more.
+pub proof fn corners_reach_furthest(planes: [Plane], limit: Ideal, point: Ideal) {
+  require not solid.has_open_end(planes), point.w > 0, is_inside(point, planes)
+  decreases planes_missed(planes, point)
+  claim has_corner_as_far(planes, limit, point)
+
+  prove every way: Ideal {
+    if is_direction(way) and runs_along(planes, point, way) {
+      has_corner_as_far(planes, limit, point)
+    }
+  } by {
+    outward = if limit.dot(way) >= 0 { way } else { way.scaled(-1) }
+    prove every plane: Ideal { plane.dot(way.scaled(-1)) == -plane.dot(way) }
+    prove is_direction(outward) and runs_along(planes, point, outward) and limit.dot(outward) >= 0
+    prove not search.holds(planes, outward)
+    walk_meets_a_wall(planes, point, outward)
+    prove every wall in planes {
+      if is_first_wall(planes, point, outward, wall) { has_corner_as_far(planes, limit, point) }
+    } by {
+      next = walked(point, outward, wall)
+      prove every plane: Ideal {
+        plane.dot(next)
+          == wall.ideal().dot(outward) * plane.dot(point)
+            - wall.ideal().dot(point) * plane.dot(outward)
+      } by {
+        dot_of_blend(point, wall.ideal().dot(outward), outward, -wall.ideal().dot(point), plane)
+      }
+
+      prove next.w > 0 and reaches_as_far(limit, point, next)
+      prove wall.ideal().dot(next) == 0 and wall.ideal().dot(point) != 0
+      fewer_planes_are_missed(planes, point, next)
+      corners_reach_furthest(planes, limit, next)
+    }
+  }
+
+  prove reaches_as_far(limit, point, point)
+}
+
+pub proof fn same_point_has_same_sides(a: Ideal, b: Ideal, plane: Ideal) {
+  require is_same_point(a, b)
+  claim space.same_sign(plane.dot(a), plane.dot(b))
+
+  space.dot_of_scaled(a, b.w, plane)
+  space.dot_of_scaled(b, a.w, plane)
+}

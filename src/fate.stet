@@ -1,4 +1,6 @@
 // Decides which blocks stay in the cleaned level.
+part proofs/fate
+
 import parallel
 import ./box_tree { Bounds, BoxTree }
 import ./level { Block }
@@ -115,13 +117,6 @@ pub fn decide(shapes: [Shape]) -> List<Fate> {
   fates
 }
 
-proof fn deserved_fate_opens_no_hole(shapes: [Shape], fates: [Fate], at: Int) {
-  require 0 <= at < shapes.size, fates.size == shapes.size, is_deserved(shapes, fates, at)
-  claim if shapes[at].kind.has_volume() { is_still_filled(shapes, fates, shapes[at]) }
-
-  prove shapes[at].is_within(shapes[at])
-}
-
 // True if they have one owner, and all of their faces have one material. If there were several,
 // the inner block might show its own where it touches the outer one's surface.
 pub fn is_same_stuff(inner: Shape, outer: Shape) -> Bool {
@@ -137,7 +132,14 @@ pub fn is_same_stuff(inner: Shape, outer: Shape) -> Bool {
 // block is going to be repaired, so nothing may rely on its being there.
 type Hosts { shapes: [Shape], boxes: List<Bounds?>, tree: BoxTree }
   claim @boxes.size == @shapes.size
-  claim every at, box in @boxes { box is none or @shapes[at].kind is :closed }
+  claim every at, box in @boxes {
+    if box is some(bounds) {
+      @shapes[at].kind is :closed and bounds.fit(@shapes[at].outline.corners)
+    }
+  }
+  claim @tree.indexes(@boxes)
+
+spec fn Hosts.has(self, at: Int) -> Bool { 0 <= at < @boxes.size and @boxes[at] is not none }
 
 type Wanted = same_stuff | any_stuff
 
@@ -148,6 +150,13 @@ spec fn are_closed(shapes: [Shape], among: [Bool]) -> Bool {
 fn Hosts.new(shapes: [Shape], is_host: [Bool]) -> Hosts {
   proved require are_closed(shapes, is_host)
   claim result.shapes == shapes
+  claim every at in 0..shapes.size { result.has(at) == is_host[at] }
+
+  prove every shape in shapes {
+    if shape.kind is :closed { shape.outline.corners.size > 0 }
+  } by {
+    closed_block_has_a_corner(shape)
+  }
 
   boxes = List.filled_by(shapes.size, at => {
     if is_host[at] { box_tree.bounds_of(shapes[at].outline.corners) } else { none }
@@ -172,7 +181,27 @@ fn Hosts.find(self, at: Size, among: [Bool], wanted: Wanted) -> Size? {
     host < among.size and among[host] and is_host_of(@shapes, host, at, wanted)
   }
 
-  for other in @tree.around(try @boxes[at]) {
+  claim if result is none and @has(at) {
+    every host in 0..among.size {
+      if among[host] and @has(host) { not is_host_of(@shapes, host, at, wanted) }
+    }
+  }
+
+  bounds = try @boxes[at]
+  candidates = @tree.around(bounds)
+  prove every host, box in @boxes {
+    if box is not none and is_buried_in(@shapes[at], @shapes[host]) { candidates.has(host) }
+  } by {
+    if box is some(outer) {
+      buried_block_has_smaller_bounds(@shapes[at], bounds, @shapes[host], outer)
+    }
+  }
+
+  for i, other in candidates {
+    invariant every done in candidates[..i] {
+      done < among.size and not (among[done] and is_host_of(@shapes, done, at, wanted))
+    }
+
     if other == at or not among[other] { continue }
     if wanted is :same_stuff and not is_same_stuff(@shapes[at], @shapes[other]) { continue }
     if @shapes[other].fills(@shapes[at]) { return other }
