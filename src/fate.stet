@@ -63,6 +63,18 @@ spec fn is_still_filled(shapes: [Shape], fates: [Fate], shape: Shape) -> Bool {
   }
 }
 
+// True if a block that's buried in another, which isn't just its twin, has been found out. It goes
+// if they're of one stuff, unless it's the one of a set of twins that has to stay.
+spec fn is_found_out(shapes: [Shape], fates: [Fate], at: Int, host: Int) -> Bool {
+  require 0 <= at < shapes.size, 0 <= host < shapes.size, fates.size == shapes.size
+
+  has_twin = any other in 0..shapes.size { other != at and are_twins(shapes[at], shapes[other]) }
+  if is_buried_in(shapes[at], shapes[host]) and not are_twins(shapes[at], shapes[host]) {
+    fates[at] is not :kept
+      and if are_one_stuff(shapes[at], shapes[host]) and not has_twin { fates[at] is :buried_in(_) }
+  }
+}
+
 pub fn decide(shapes: [Shape]) -> List<Fate> {
   claim result.size == shapes.size
   claim every at in 0..shapes.size { is_deserved(shapes, result, at) }
@@ -83,10 +95,20 @@ pub fn decide(shapes: [Shape]) -> List<Fate> {
     }
   }
 
+  // No buried block is missed.
+  claim every at in 0..shapes.size {
+    every host in 0..shapes.size { is_found_out(shapes, result, at, host) }
+  }
+
   firsts = twins.first_twins(shapes)
   var has_copy = List.filled(shapes.size, false)
   for at, first in firsts {
     invariant every done in 0..at { firsts[done] == done or has_copy[firsts[done]] }
+    invariant has_copy.size == shapes.size and every original in 0..shapes.size {
+      if has_copy[original] {
+        any done in 0..at { done != original and firsts[done] == original }
+      }
+    }
 
     if first != at { has_copy[first] = true }
   }
@@ -98,6 +120,24 @@ pub fn decide(shapes: [Shape]) -> List<Fate> {
   is_anchor = parallel.filled_by(shapes.size, at => {
     is_host[at] and hosts.find(at, is_host, :same_stuff) is none
   })
+
+  prove are_anchors(shapes, is_host, is_anchor)
+  prove every at in 0..shapes.size {
+    every host in 0..shapes.size {
+      if is_host[at]
+          and is_buried_in(shapes[at], shapes[host])
+          and not are_twins(shapes[at], shapes[host]) {
+        has_host(shapes, is_anchor, at, :any_stuff)
+          and if are_one_stuff(shapes[at], shapes[host]) {
+            not is_anchor[at] and has_host(shapes, is_anchor, at, :same_stuff)
+          }
+      }
+    }
+  } by {
+    twin_buries_alike(shapes[at], shapes[host], shapes[firsts[host]])
+    host_has_an_anchor(shapes, is_host, is_anchor, firsts[host])
+    anchor_is_passed_down(shapes, is_anchor, at, firsts[host])
+  }
 
   fates = parallel.filled_by(shapes.size, at => {
     if not shapes[at].kind.has_volume() { return Fate.no_volume }
@@ -173,6 +213,12 @@ spec fn is_host_of(shapes: [Shape], host: Int, at: Int, wanted: Wanted) -> Bool 
     and if wanted is :same_stuff { are_one_stuff(shapes[at], shapes[host]) }
 }
 
+spec fn has_host(shapes: [Shape], among: [Bool], at: Int, wanted: Wanted) -> Bool {
+  require 0 <= at < shapes.size, among.size == shapes.size
+
+  any host in 0..shapes.size { among[host] and is_host_of(shapes, host, at, wanted) }
+}
+
 // Returns another block, from `among`, that fills this one.
 fn Hosts.find(self, at: Size, among: [Bool], wanted: Wanted) -> Size? {
   require at < @shapes.size, among.size == @shapes.size
@@ -215,6 +261,12 @@ fn Hosts.staying(self, at: Size, among: [Bool]) -> Fate {
   claim result.stays()
   claim if result is :kept_inside(host) {
     host < among.size and among[host] and is_host_of(@shapes, host, at, :any_stuff)
+  }
+
+  claim if result is :kept and @has(at) {
+    every host in 0..among.size {
+      if among[host] and @has(host) { not is_host_of(@shapes, host, at, :any_stuff) }
+    }
   }
 
   if @find(at, among, :any_stuff) is some(host) { :kept_inside(host) } else { :kept }

@@ -1,4 +1,4 @@
-// Why the search by bounding boxes misses no buried block.
+// Why no buried block is missed, either by the bounding boxes or by looking only at anchors.
 part of fate
 
 import ../corners
@@ -91,5 +91,105 @@ proof fn buried_block_has_smaller_bounds(inner: Shape, small: Bounds, outer: Sha
       box_tree.later_mark_is_less_passed(corner.ideal(), axis, small.low[axis].value() + 1, low)
       box_tree.later_mark_is_less_passed(corner.ideal(), axis, high + 1, small.high[axis].value())
     }
+  }
+}
+
+// No two hosts are twins, and an anchor is a host that isn't buried in another of the same stuff.
+spec fn are_anchors(shapes: [Shape], is_host: [Bool], is_anchor: [Bool]) -> Bool {
+  are_closed(shapes, is_host)
+    and is_anchor.size == shapes.size
+    and (every a in 0..shapes.size {
+      every b in 0..shapes.size {
+        if is_host[a] and is_host[b] and are_twins(shapes[a], shapes[b]) { a == b }
+      }
+    })
+    and every at in 0..shapes.size {
+      is_anchor[at] == (is_host[at] and not has_host(shapes, is_host, at, :same_stuff))
+    }
+}
+
+proof fn twin_buries_alike(inner: Shape, outer: Shape, twin: Shape) {
+  require is_buried_in(inner, outer), are_twins(twin, outer)
+  claim is_buried_in(inner, twin)
+  claim if are_one_stuff(inner, outer) { are_one_stuff(inner, twin) }
+
+  twins.twins_have_one_look(twin, outer)
+  shape.needed_planes_bound_it(twin)
+  shape.needed_planes_bound_it(outer)
+  prove not solid.has_open_end(level.planes_of(twin.block.faces))
+}
+
+proof fn burial_carries_over(inner: Shape, middle: Shape, outer: Shape) {
+  require is_buried_in(inner, middle), is_buried_in(middle, outer), are_one_stuff(middle, outer)
+  claim is_buried_in(inner, outer)
+  claim if are_one_stuff(inner, middle) { are_one_stuff(inner, outer) }
+}
+
+proof fn blocks_inside_each_other_are_twins(a: Shape, b: Shape) {
+  require is_buried_in(a, b), is_buried_in(b, a), are_one_stuff(a, b)
+  claim are_twins(a, b)
+}
+
+// How many of the first `count` blocks are hosts that could stand in for this one.
+spec fn hosts_over(shapes: [Shape], is_host: [Bool], at: Int, count: Int) -> Int {
+  require 0 <= at < shapes.size, 0 <= count <= shapes.size, is_host.size == shapes.size
+  claim result >= 0
+
+  if count == 0 { return 0 }
+  is_over = is_host[count - 1] and is_host_of(shapes, count - 1, at, :same_stuff)
+  hosts_over(shapes, is_host, at, count - 1) + if is_over { 1 } else { 0 }
+}
+
+proof fn host_has_fewer_hosts(shapes: [Shape], is_host: [Bool], at: Int, host: Int, count: Int) {
+  require 0 <= at < shapes.size, 0 <= host < shapes.size, 0 <= count <= shapes.size
+  require is_host.size == shapes.size, is_host[host], is_host_of(shapes, host, at, :same_stuff)
+  require not are_twins(shapes[at], shapes[host])
+  decreases count
+  claim hosts_over(shapes, is_host, host, count) + (if host < count { 1 } else { 0 })
+    <= hosts_over(shapes, is_host, at, count)
+
+  if count > 0 {
+    host_has_fewer_hosts(shapes, is_host, at, host, count - 1)
+    if is_host_of(shapes, count - 1, host, :same_stuff) {
+      burial_carries_over(shapes[at], shapes[host], shapes[count - 1])
+      if count - 1 == at { blocks_inside_each_other_are_twins(shapes[at], shapes[host]) }
+    }
+  }
+}
+
+// Going from a host to one that it's buried in, and so on, ends at an anchor.
+proof fn host_has_an_anchor(shapes: [Shape], is_host: [Bool], is_anchor: [Bool], at: Int) {
+  require are_anchors(shapes, is_host, is_anchor), 0 <= at < shapes.size, is_host[at]
+  decreases hosts_over(shapes, is_host, at, shapes.size)
+  claim is_anchor[at] or has_host(shapes, is_anchor, at, :same_stuff)
+
+  prove every host in 0..shapes.size {
+    if is_host[host] and is_host_of(shapes, host, at, :same_stuff) {
+      has_host(shapes, is_anchor, at, :same_stuff)
+    }
+  } by {
+    host_has_fewer_hosts(shapes, is_host, at, host, shapes.size)
+    host_has_an_anchor(shapes, is_host, is_anchor, host)
+    anchor_is_passed_down(shapes, is_anchor, at, host)
+  }
+}
+
+proof fn anchor_is_passed_down(shapes: [Shape], is_anchor: [Bool], at: Int, host: Int) {
+  require 0 <= at < shapes.size, 0 <= host < shapes.size, is_anchor.size == shapes.size
+  require is_host_of(shapes, host, at, :any_stuff), not are_twins(shapes[host], shapes[at])
+  require is_anchor[host] or has_host(shapes, is_anchor, host, :same_stuff)
+  claim has_host(shapes, is_anchor, at, :any_stuff)
+  claim if are_one_stuff(shapes[at], shapes[host]) { has_host(shapes, is_anchor, at, :same_stuff) }
+
+  prove every anchor in 0..shapes.size {
+    if is_host_of(shapes, anchor, host, :same_stuff) {
+      is_host_of(shapes, anchor, at, :any_stuff)
+        and if are_one_stuff(shapes[at], shapes[host]) {
+          is_host_of(shapes, anchor, at, :same_stuff)
+        }
+    }
+  } by {
+    burial_carries_over(shapes[at], shapes[host], shapes[anchor])
+    if anchor == at { blocks_inside_each_other_are_twins(shapes[host], shapes[at]) }
   }
 }

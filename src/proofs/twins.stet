@@ -19,7 +19,7 @@ spec fn describes(likeness: Likeness, shape: Shape) -> Bool {
 }
 
 // True if each face of the first list has one in the second with the same plane and material.
-spec fn faces_match(faces: [Face], others: [Face]) -> Bool {
+pub spec fn faces_match(faces: [Face], others: [Face]) -> Bool {
   every face in faces {
     any other in others {
       other.plane == face.plane and other.material == face.material
@@ -66,7 +66,7 @@ proof fn one_solid_has_one_set_of_planes(block: Shape, other: Shape, at: Int) {
   }
 }
 
-proof fn twins_have_one_look(block: Shape, other: Shape) {
+pub proof fn twins_have_one_look(block: Shape, other: Shape) {
   require are_twins(block, other)
   claim faces_match(block.needed, other.needed) and faces_match(other.needed, block.needed)
 
