@@ -63,15 +63,24 @@ spec fn is_still_filled(shapes: [Shape], fates: [Fate], shape: Shape) -> Bool {
   }
 }
 
+spec fn has_twin(shapes: [Shape], at: Int) -> Bool {
+  require 0 <= at < shapes.size
+
+  any other in 0..shapes.size { other != at and are_twins(shapes[at], shapes[other]) }
+}
+
 // True if a block that's buried in another, which isn't just its twin, has been found out. It goes
 // if they're of one stuff, unless it's the one of a set of twins that has to stay.
 spec fn is_found_out(shapes: [Shape], fates: [Fate], at: Int, host: Int) -> Bool {
+  opaque
+
   require 0 <= at < shapes.size, 0 <= host < shapes.size, fates.size == shapes.size
 
-  has_twin = any other in 0..shapes.size { other != at and are_twins(shapes[at], shapes[other]) }
   if is_buried_in(shapes[at], shapes[host]) and not are_twins(shapes[at], shapes[host]) {
     fates[at] is not :kept
-      and if are_one_stuff(shapes[at], shapes[host]) and not has_twin { fates[at] is :buried_in(_) }
+      and if are_one_stuff(shapes[at], shapes[host]) and not has_twin(shapes, at) {
+        fates[at] is :buried_in(_)
+      }
   }
 }
 
@@ -122,23 +131,6 @@ pub fn decide(shapes: [Shape]) -> List<Fate> {
   })
 
   prove are_anchors(shapes, is_host, is_anchor)
-  prove every at in 0..shapes.size {
-    every host in 0..shapes.size {
-      if is_host[at]
-          and is_buried_in(shapes[at], shapes[host])
-          and not are_twins(shapes[at], shapes[host]) {
-        has_host(shapes, is_anchor, at, :any_stuff)
-          and if are_one_stuff(shapes[at], shapes[host]) {
-            not is_anchor[at] and has_host(shapes, is_anchor, at, :same_stuff)
-          }
-      }
-    }
-  } by {
-    twin_buries_alike(shapes[at], shapes[host], shapes[firsts[host]])
-    host_has_an_anchor(shapes, is_host, is_anchor, firsts[host])
-    anchor_is_passed_down(shapes, is_anchor, at, firsts[host])
-  }
-
   fates = parallel.filled_by(shapes.size, at => {
     if not shapes[at].kind.has_volume() { return Fate.no_volume }
     if firsts[at] != at { return :copy_of(firsts[at]) }
@@ -152,6 +144,20 @@ pub fn decide(shapes: [Shape]) -> List<Fate> {
     if shape.kind.has_volume() { is_still_filled(shapes, fates, shape) }
   } by {
     deserved_fate_opens_no_hole(shapes, fates, at)
+  }
+
+  prove every at in 0..shapes.size {
+    if is_host[at] and has_copy[at] { has_twin(shapes, at) }
+  }
+
+  prove every at in 0..shapes.size {
+    if is_host[at] { heeds_anchors(shapes, is_anchor, at, fates[at]) }
+  }
+
+  prove every at in 0..shapes.size {
+    every host in 0..shapes.size { is_found_out(shapes, fates, at, host) }
+  } by {
+    anchors_are_enough(shapes, is_host, is_anchor, fates, at, host, firsts[host])
   }
 
   fates

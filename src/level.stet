@@ -10,7 +10,7 @@
 import ./space { Plane, plane_through }
 
 // Where something is written in the file. `line` is the one that it starts on.
-pub data Span { start: Size, end: Size, line: Int }
+pub data Span { start: Size, end: Size, line: Int } where start <= end
 
 // A texture's name in lower case, and Quake II's flags, which can make it water or a ladder.
 pub data Material { name: List<u8>, flags: List<Text> = [] }

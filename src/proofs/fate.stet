@@ -193,3 +193,45 @@ proof fn anchor_is_passed_down(shapes: [Shape], is_anchor: [Bool], at: Int, host
     if anchor == at { blocks_inside_each_other_are_twins(shapes[host], shapes[at]) }
   }
 }
+
+spec fn heeds_anchors(shapes: [Shape], is_anchor: [Bool], at: Int, fate: Fate) -> Bool {
+  require 0 <= at < shapes.size, is_anchor.size == shapes.size
+
+  (fate is not :kept or not has_host(shapes, is_anchor, at, :any_stuff))
+    and (fate is :buried_in(_)
+      or is_anchor[at]
+      or has_twin(shapes, at)
+      or not has_host(shapes, is_anchor, at, :same_stuff))
+}
+
+// A block that's buried in any other is buried in that one's first twin too, and so in an anchor.
+proof fn anchors_are_enough(
+  shapes: [Shape],
+  is_host: [Bool],
+  is_anchor: [Bool],
+  fates: [Fate],
+  at: Int,
+  host: Int,
+  first: Int,
+) {
+  require are_anchors(shapes, is_host, is_anchor), fates.size == shapes.size
+  require 0 <= at < shapes.size, 0 <= host < shapes.size, 0 <= first < shapes.size
+  require if shapes[host].kind is :closed { are_twins(shapes[first], shapes[host]) }
+  require if shapes[first].kind is :closed { is_host[first] }
+  require if are_twins(shapes[first], shapes[at]) { are_twins(shapes[at], shapes[host]) }
+  require if is_host[at] {
+    heeds_anchors(shapes, is_anchor, at, fates[at])
+  } else {
+    shapes[at].kind is not :closed or (fates[at] is not :kept and has_twin(shapes, at))
+  }
+
+  claim is_found_out(shapes, fates, at, host)
+
+  if is_host[at]
+      and is_buried_in(shapes[at], shapes[host])
+      and not are_twins(shapes[at], shapes[host]) {
+    twin_buries_alike(shapes[at], shapes[host], shapes[first])
+    host_has_an_anchor(shapes, is_host, is_anchor, first)
+    anchor_is_passed_down(shapes, is_anchor, at, first)
+  }
+}
