@@ -1,10 +1,12 @@
 // Words what was found in an entry.
+part proofs/report
+
 import printf
 import ./entry { Entry }
 import ./fate { Fate }
-import ./level { Face }
-import ./shape { Grid, Shape }
-import ./space { point_text }
+import ./level { Face, Span }
+import ./shape { Grid, Shape, is_grid_point }
+import ./space { Point, point_text }
 
 pub data Style { grid: Grid = 1, lists_corners: Bool = false }
 
@@ -23,22 +25,71 @@ table Finding  | one: Str           | many: Str {
   off_grid     | "off-grid corner"  | "off-grid corners"
 }
 
-data Remark { finding: Finding, text: Text }
+// A line of the report, and the block or face that it says was removed, if it says that.
+type Remark { finding: Finding, text: Text, removed: Span? = none }
+  claim @text.starts_with("removed") == (@removed is not none)
 
 pub fn report_on(entry: Entry, style: Style) -> Report {
-  var details = "", counts = Map<Finding, Int>()
-  for at, shape in entry.shapes {
-    remarks = remarks_on(entry, at, style.grid)
-    for remark in remarks { counts.increment(remark.finding) }
-    var lines = remarks.map(remark => remark.text)
-    if style.lists_corners { lines.append(outline_lines(shape)) }
-    if lines.is_empty() { continue }
-    details.add("\n{name_of(shape)}\n")
-    for line in lines { details.add("  {line}\n") }
+  // Each block's remarks are listed under its name, and no line is added or lost.
+  claim if emptied_lines(entry) returns rest {
+    has_sections(result.details.bytes, entry, entry.shapes.size, style, rest.bytes)
   }
 
-  for entity in emptied_entities(entry) { details.add("\nentity {entity} has no blocks left\n") }
+  var details = "", counts = Map<Finding, Int>()
+  for at, shape in entry.shapes {
+    invariant has_sections(details.bytes, entry, at, style, [])
+
+    remarks = remarks_on(entry, at, style.grid)
+    for remark in remarks { counts.increment(remark.finding) }
+    text = section_on(shape, remarks, style)
+    proof sections_stay(details.bytes, entry, at, style, [], text.bytes)
+    details.add(text)
+  }
+
+  ending = emptied_lines(entry)
+  proof sections_stay(details.bytes, entry, entry.shapes.size, style, [], ending.bytes)
+  details.add(ending)
   Report { summary: summary_of(entry, counts), details, has_problems: not counts.is_empty() }
+}
+
+// True if the text is the sections on the first `count` blocks, and then `rest`.
+spec fn has_sections(text: [u8], entry: Entry, count: Size, style: Style, rest: [u8]) -> Bool {
+  require count <= entry.shapes.size
+
+  if count == 0 { return text == rest }
+  if remarks_on(entry, count - 1, style.grid) returns remarks
+      and section_on(entry.shapes[count - 1], remarks, style) returns last {
+    has_sections(text, entry, count - 1, style, last.bytes + rest)
+  }
+}
+
+fn section_on(shape: Shape, remarks: [Remark], style: Style) -> Text {
+  claim if name_of(shape) returns name and outline_lines(shape) returns outline {
+    lines = remarks.map(remark => remark.text) + if style.lists_corners { outline } else { [] }
+    result.bytes == if lines.is_empty() { [] } else { section_of(name, lines) }
+  }
+
+  var lines = remarks.map(remark => remark.text)
+  if style.lists_corners { lines.append(outline_lines(shape)) }
+  if lines.is_empty() { "" } else { section(name_of(shape), lines) }
+}
+
+spec fn section_of(name: Str, lines: [Text]) -> [u8] {
+  last = lines.last() else return "\n".bytes + name.bytes + "\n".bytes
+  section_of(name, lines[..lines.size - 1]) + "  ".bytes + last.bytes + "\n".bytes
+}
+
+fn section(name: Str, lines: [Text]) -> Text {
+  claim result.bytes == section_of(name, lines)
+
+  var text = "\n{name}\n"
+  for at, line in lines {
+    invariant text.bytes == section_of(name, lines[..at])
+
+    text.add("  {line}\n")
+  }
+
+  text
 }
 
 fn summary_of(entry: Entry, counts: Map<Finding, Int>) -> Text {
@@ -53,24 +104,32 @@ fn summary_of(entry: Entry, counts: Map<Finding, Int>) -> Text {
 
 // Faces and corners only matter in a block that stays.
 fn remarks_on(entry: Entry, at: Size, grid: Grid) -> List<Remark> {
+  require at < entry.shapes.size
+
+  // What's said to be removed is just what the cleaned level loses.
+  claim result.filter_map(remark => remark.removed) == entry.removed_from(at)
+
+  // No off-grid corner of the cleaned level is left out.
+  claim if entry.fates[at].stays() {
+    every corner in entry.shapes[at].outline.corners {
+      if not is_grid_point(corner, grid) and point_text(corner) returns place {
+        any remark in result { remark.text.bytes == "off-grid corner ".bytes + place.bytes }
+      }
+    }
+  }
+
   (shape, fate) = (entry.shapes[at], entry.fates[at])
   var remarks = List<Remark>()
   if fate_remark(entry.shapes, shape, fate) is some(remark) { remarks.push(remark) }
   if not fate.stays() { return remarks }
-
-  for face in shape.useless {
-    text = "removed the {face_name(face)}: {why_useless(shape, face)}"
-    remarks.push(Remark { finding: :useless_face, text })
-  }
-
-  for corner in shape.off_grid_corners(grid) {
-    remarks.push(Remark { finding: :off_grid, text: "off-grid corner {point_text(corner)}" })
-  }
-
   remarks
+    + shape.useless.map(face => face_remark(shape, face))
+    + shape.off_grid_corners(grid).map(corner_remark)
 }
 
 fn fate_remark(shapes: [Shape], shape: Shape, fate: Fate) -> Remark? {
+  claim result?.removed == if fate.stays() { none } else { some(shape.block.span) }
+
   (finding, text): (Finding, Text) = match fate {
     :kept if shape.kind is :open_ended => (:open_ended, "open-ended: kept, but it needs closing")
     :kept => return none
@@ -81,7 +140,23 @@ fn fate_remark(shapes: [Shape], shape: Shape, fate: Fate) -> Remark? {
     :kept_inside(host) => (:buried, why_kept(shape, shapes[host]))
   }
 
-  Remark { finding, text }
+  Remark { finding, text, removed: if fate.stays() { none } else { shape.block.span } }
+}
+
+fn face_remark(shape: Shape, face: Face) -> Remark {
+  claim result.removed == face.span
+
+  text = "removed the {face_name(face)}: {why_useless(shape, face)}"
+  Remark { finding: :useless_face, text, removed: face.span }
+}
+
+fn corner_remark(corner: Point) -> Remark {
+  claim result.removed is none
+  claim if point_text(corner) returns place {
+    result.text.bytes == "off-grid corner ".bytes + place.bytes
+  }
+
+  Remark { finding: :off_grid, text: "off-grid corner {point_text(corner)}" }
 }
 
 fn why_kept(shape: Shape, host: Shape) -> Text {
@@ -121,6 +196,10 @@ fn outline_lines(shape: Shape) -> List<Text> {
 }
 
 // A game may refuse to load a door or a lift that has no blocks.
+fn emptied_lines(entry: Entry) -> Text {
+  emptied_entities(entry).map(entity => "\nentity {entity} has no blocks left\n").join("")
+}
+
 fn emptied_entities(entry: Entry) -> List<Size> {
   var has_block_left = Map<Size, Bool>()
   for at, shape in entry.shapes {

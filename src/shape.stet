@@ -87,7 +87,7 @@ pub fn Shape.off_grid_corners(self, grid: Grid) -> List<Point> {
   @outline.corners.filter(corner => not is_on_grid(corner, grid))
 }
 
-spec fn is_grid_point(point: Point, grid: Grid) -> Bool {
+pub spec fn is_grid_point(point: Point, grid: Grid) -> Bool {
   step = point.w.value() * grid
   step > 0
     and point.x.value() % step == 0
