@@ -9,6 +9,18 @@ import ./level
 import ./report { Style }
 import ./shape
 
+// Only `check_entry` saves or removes a file, and only one of the results that `clash_among` has
+// found to be no entry.
+claim never uses files except [io.make_folders, io.lock, io.stat, io.read, io.save, io.remove]
+claim never uses io.save except [check_entry]
+claim never uses io.remove except [check_entry]
+
+claim before check_entry(job, _) {
+  any clash_among(jobs) returned none {
+    any cleared in jobs { identical(cleared, job) }
+  }
+}
+
 // Checks the blocks of Quake .map files. For each NAME.map, it writes NAME.report.txt and
 // NAME.clean.map.
 data Options {
@@ -32,6 +44,10 @@ table Outcome  | exit_code: u8 {
 }
 
 data Job { source: Path, file_name: Text, report: Path, cleaned: Path }
+
+spec fn Job.has_result(self, path: Path) -> Bool {
+  identical(path, @report) or identical(path, @cleaned)
+}
 
 fn file_name_of(file: cli.File) -> Text {
   (before, after) = file.text().cut_last('/')
@@ -80,6 +96,28 @@ fn clash_among(jobs: [Job]) -> Text? {
 // The report is saved last, after the old one is removed. So if there's a report, the cleaned level
 // beside it is the one that it describes.
 fn check_entry(job: Job, style: Style) -> Outcome {
+  claim before io.remove(path, _) { job.has_result(path) }
+  claim before io.save(path, _, _) { job.has_result(path) }
+
+  // The level that's saved is the entry's, and is cleaned just as the report says.
+  claim before entry.check(text) {
+    any io.read(path, _) returned bytes { identical(path, job.source) and bytes == text }
+  }
+
+  claim if succeeds and result is not :failed {
+    any entry.check(_) returned checked {
+      any report.report_on(described, _) returned found {
+        identical(described, checked)
+          and (any io.save(path, bytes, _) returned _ {
+            identical(path, job.cleaned) and bytes == checked.cleaned()
+          })
+          and any io.save(path, bytes, _) returned _ {
+            identical(path, job.report) and bytes.ends_with(found.details.bytes)
+          }
+      }
+    }
+  }
+
   io.remove(job.report)
   text = io.read(job.source) catch e { return refuse(job, e.unquoted()) }
   checked = entry.check(text) catch e {
@@ -107,6 +145,8 @@ fn complain(message: Str) -> Outcome {
 }
 
 fn run(options: Options) -> u8 {
+  claim clash_among.calls.size <= 1  // So it sees all of the entries that get checked, together.
+
   out = options.out.path()
   jobs = options.entries.map(file => job_for(file, out))
   io.make_folders(out)
