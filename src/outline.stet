@@ -105,7 +105,7 @@ fn edge_between(left: Plane, right: Plane, planes: [Plane]) -> (Point, Point)? {
     }
   }
 
-  ends = (from.reduced(), to.reduced())
+  ends = (from.quickly_reduced(), to.quickly_reduced())
   proof ends_are_corners(planes, left, right, from.ideal(), to.ideal(), ends.0, ends.1)
   ends
 }
@@ -169,7 +169,7 @@ fn crossing(plane: Plane, inside: Point, outside: Point) -> Point {
       == height.value() * other.dot(inside.ideal()) + depth.value() * other.dot(outside.ideal())
   }
 
-  point.reduced()
+  point.quickly_reduced()
 }
 
 fn corners_of(edges: [Edge]) -> List<Point> {

@@ -63,6 +63,11 @@ pub spec fn Ideal.is_in_lowest_terms(self) -> Bool {
 
 pub spec fn same_sign(a: Int, b: Int) -> Bool { (a < 0) == (b < 0) and (a > 0) == (b > 0) }
 
+// True if one is a positive multiple of the other, so that they're the same point or plane.
+pub spec fn is_multiple(a: Ideal, b: Ideal) -> Bool {
+  same_sign(a.w, b.w) and every other: Ideal { same_sign(other.dot(a), other.dot(b)) }
+}
+
 pub proof fn dot_commutes(a: Ideal, b: Ideal) { claim a.dot(b) == b.dot(a) }
 
 pub proof fn dot_of_blend(a: Ideal, s: Int, b: Ideal, t: Int, other: Ideal) {
@@ -110,26 +115,43 @@ pub fn Vector.is_zero(self) -> Bool {
 
 // Returns the same point or plane in its lowest terms, which `==` can compare.
 pub fn Vector.reduced(self) -> Vector {
-  claim every other: Ideal { same_sign(other.dot(result.ideal()), other.dot(@ideal())) }
-  claim same_sign(result.w.value(), @w.value())
+  claim is_multiple(result.ideal(), @ideal())
   claim result.ideal().is_in_lowest_terms()
 
   if @is_zero() { return self }
   factor = @x.gcd(@y).gcd(@z).gcd(@w)
-  lowest = Vector {
+  lowest = @without_factor(factor)
+  proof gcd_leaves_lowest_terms(@ideal(), factor.value(), lowest.ideal())
+  lowest
+}
+
+// The same, for the many points that a block's edges pass through. No proof needs those to be in
+// their lowest terms, so that's only tested.
+pub fn Vector.quickly_reduced(self) -> Vector {
+  claim is_multiple(result.ideal(), @ideal())
+
+  if @is_zero() { return self }
+  @without_factor(@x.quick_gcd(@y).quick_gcd(@z).quick_gcd(@w))
+}
+
+fn Vector.without_factor(self, factor: Whole) -> Vector {
+  require factor.sign() > 0
+  claim @ideal() == result.ideal().scaled(factor.value())
+  claim is_multiple(result.ideal(), @ideal())
+
+  rest = Vector {
     x: @x.without_factor(factor),
     y: @y.without_factor(factor),
     z: @z.without_factor(factor),
     w: @w.without_factor(factor),
   }
 
-  prove every other: Ideal { same_sign(other.dot(lowest.ideal()), other.dot(@ideal())) } by {
-    prove @ideal() == lowest.ideal().blend(factor.value(), other, 0)
-    dot_of_blend(lowest.ideal(), factor.value(), other, 0, other)
+  prove @ideal() == rest.ideal().scaled(factor.value())
+  prove every other: Ideal { same_sign(other.dot(rest.ideal()), other.dot(@ideal())) } by {
+    dot_of_scaled(rest.ideal(), factor.value(), other)
   }
 
-  proof gcd_leaves_lowest_terms(@ideal(), factor.value(), lowest.ideal())
-  lowest
+  rest
 }
 
 // A point or a plane has only one form in lowest terms.

@@ -183,6 +183,12 @@ pub fn Whole.gcd(self, other: Whole) -> Whole {
   narrowed(a.to_integer())
 }
 
+// Gives what `gcd` does, sooner for big numbers, but that's only tested.
+pub fn Whole.quick_gcd(self, other: Whole) -> Whole {
+  if self is :small(_) and other is :small(_) { return @gcd(other) }
+  narrowed(@widened().magnitude.gcd(other.widened().magnitude).to_integer())
+}
+
 pub Whole is Shown {
   fn text(self) -> Text { @widened().decimal() }
 }
@@ -191,7 +197,7 @@ pub Whole is Shown {
 pub fn fraction_text(numerator: Whole, denominator: Whole) -> Text {
   require denominator.sign() > 0
 
-  common = numerator.gcd(denominator)
+  common = numerator.quick_gcd(denominator)
   top = numerator.without_factor(common)
   if common == denominator { "{top}" } else { "{top}/{denominator.without_factor(common)}" }
 }

@@ -22,6 +22,7 @@ test "the greatest common divisor of large numbers is found, whatever their sign
 ) {
   factor = Whole(Int.max_value()).times(Whole(Int.max_value() - 2))
   (first, second) = (Whole(a).times(factor), Whole(b).times(factor))
+  expect first.quick_gcd(second) == first.gcd(second)
   expect first.gcd(second) == Whole(Int(a).gcd(b)).times(factor)
 }
 

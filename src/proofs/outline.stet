@@ -349,10 +349,6 @@ proof fn corner_is_an_end(planes: [Plane], from: Ideal, to: Ideal, corner: Ideal
   }
 }
 
-spec fn is_multiple(a: Ideal, b: Ideal) -> Bool {
-  space.same_sign(a.w, b.w) and every plane: Ideal { space.same_sign(plane.dot(a), plane.dot(b)) }
-}
-
 proof fn ends_are_corners(
   planes: [Plane],
   left: Plane,
@@ -364,7 +360,7 @@ proof fn ends_are_corners(
 ) {
   require planes.has(left), planes.has(right), spans_edge(planes, left, right, start, end)
   require is_inside(start, planes), is_inside(end, planes)
-  require is_multiple(from.ideal(), start), is_multiple(to.ideal(), end)
+  require space.is_multiple(from.ideal(), start), space.is_multiple(to.ideal(), end)
   claim is_end(planes, from) and is_end(planes, to)
   claim every corner: Ideal {
     if is_corner(planes, corner) and has_edge_at(planes, left, right, corner) {
