@@ -102,64 +102,97 @@ fn summary_of(entry: Entry, counts: Map<Finding, Int>) -> Text {
   "kept {kept.with_commas()} of {entry.shapes.size.with_noun("block", "blocks")}; found {problems}"
 }
 
+spec fn said_to_be_removed(remarks: [Remark]) -> [Span] {
+  opaque
+
+  remarks.filter_map(remark => remark.removed)
+}
+
+spec fn lists_off_grid(remarks: [Remark], shape: Shape, grid: Grid) -> Bool {
+  opaque
+
+  every corner in shape.outline.corners {
+    if not is_grid_point(corner, grid) {
+      any remark in remarks { names_corner(remark, corner) }
+    }
+  }
+}
+
+spec fn names_corner(remark: Remark, corner: Point) -> Bool {
+  opaque
+
+  if point_text(corner) returns place {
+    remark.text.bytes == "off-grid corner ".bytes + place.bytes
+  }
+}
+
 // Faces and corners only matter in a block that stays.
 fn remarks_on(entry: Entry, at: Size, grid: Grid) -> List<Remark> {
   require at < entry.shapes.size
 
   // What's said to be removed is just what the cleaned level loses.
-  claim result.filter_map(remark => remark.removed) == entry.removed_from(at)
+  claim said_to_be_removed(result) == entry.removed_from(at)
 
   // No off-grid corner of the cleaned level is left out.
-  claim if entry.fates[at].stays() {
-    every corner in entry.shapes[at].outline.corners {
-      if not is_grid_point(corner, grid) and point_text(corner) returns place {
-        any remark in result { remark.text.bytes == "off-grid corner ".bytes + place.bytes }
-      }
-    }
-  }
+  claim if entry.fates[at].stays() { lists_off_grid(result, entry.shapes[at], grid) }
 
   (shape, fate) = (entry.shapes[at], entry.fates[at])
   var remarks = List<Remark>()
   if fate_remark(entry.shapes, shape, fate) is some(remark) { remarks.push(remark) }
+  prove said_to_be_removed(remarks) == if fate.stays() { [] } else { [shape.block.span] }
   if not fate.stays() { return remarks }
-  remarks
-    + shape.useless.map(face => face_remark(shape, face))
-    + shape.off_grid_corners(grid).map(corner_remark)
+  (faces, corners) = (face_remarks(shape), corner_remarks(shape, grid))
+  proof remarks_add_up(remarks, faces, corners, shape, grid)
+  remarks + faces + corners
 }
 
 fn fate_remark(shapes: [Shape], shape: Shape, fate: Fate) -> Remark? {
   claim result?.removed == if fate.stays() { none } else { some(shape.block.span) }
 
-  (finding, text): (Finding, Text) = match fate {
-    :kept if shape.kind is :open_ended => (:open_ended, "open-ended: kept, but it needs closing")
-    :kept => return none
-    :no_volume if shape.kind is :flat => (:empty, "removed: empty, since it has no thickness")
-    :no_volume => (:empty, "removed: empty, since no point is inside all of its planes")
-    :copy_of(first) => (:duplicate, "removed: identical to {name_of(shapes[first])}")
-    :buried_in(host) => (:buried, "removed: buried in {name_of(shapes[host])}")
-    :kept_inside(host) => (:buried, why_kept(shape, shapes[host]))
+  span = shape.block.span
+  match fate {
+    :kept if shape.kind is :open_ended => Remark {
+      finding: :open_ended,
+      text: "open-ended: kept, but it needs closing",
+    }
+    :kept => none
+    :no_volume if shape.kind is :flat => removal(span, :empty, ": empty, since it has no thickness")
+    :no_volume => removal(span, :empty, ": empty, since no point is inside all of its planes")
+    :copy_of(first) => removal(span, :duplicate, ": identical to {name_of(shapes[first])}")
+    :buried_in(host) => removal(span, :buried, ": buried in {name_of(shapes[host])}")
+    :kept_inside(host) => Remark { finding: :buried, text: why_kept(shape, shapes[host]) }
   }
-
-  Remark { finding, text, removed: if fate.stays() { none } else { shape.block.span } }
 }
 
-fn face_remark(shape: Shape, face: Face) -> Remark {
-  claim result.removed == face.span
+fn removal(span: Span, finding: Finding, rest: Str) -> Remark {
+  claim result.removed == span
 
-  text = "removed the {face_name(face)}: {why_useless(shape, face)}"
-  Remark { finding: :useless_face, text, removed: face.span }
+  Remark { finding, text: "removed{rest}", removed: span }
+}
+
+fn face_remarks(shape: Shape) -> List<Remark> {
+  claim said_to_be_removed(result) == shape.useless.map(face => face.span)
+
+  shape.useless.map(face => {
+    removal(face.span, :useless_face, " the {face_name(face)}: {why_useless(shape, face)}")
+  })
+}
+
+fn corner_remarks(shape: Shape, grid: Grid) -> List<Remark> {
+  claim said_to_be_removed(result).is_empty() and lists_off_grid(result, shape, grid)
+
+  shape.off_grid_corners(grid).map(corner_remark)
 }
 
 fn corner_remark(corner: Point) -> Remark {
-  claim result.removed is none
-  claim if point_text(corner) returns place {
-    result.text.bytes == "off-grid corner ".bytes + place.bytes
-  }
+  claim result.removed is none and names_corner(result, corner)
 
   Remark { finding: :off_grid, text: "off-grid corner {point_text(corner)}" }
 }
 
 fn why_kept(shape: Shape, host: Shape) -> Text {
+  claim result.size > 0 and result[0] != 'r'  // So it can't be taken for a removal.
+
   place = if shape.fills(host) { "the same shape as" } else { "buried in" }
   reason = if shape.block.owner() != host.block.owner() {
     "that's in another entity"

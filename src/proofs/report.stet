@@ -1,4 +1,4 @@
-// Why adding to the end of a report leaves its earlier sections as they were.
+// Why adding to a report takes nothing from what it already says.
 part of report
 
 proof fn sections_stay(
@@ -18,4 +18,13 @@ proof fn sections_stay(
       and section_on(entry.shapes[count - 1], remarks, style) returns last {
     sections_stay(text, entry, count - 1, style, last.bytes + rest, more)
   }
+}
+
+proof fn remarks_add_up(a: [Remark], b: [Remark], last: [Remark], shape: Shape, grid: Grid) {
+  require lists_off_grid(last, shape, grid)
+  claim lists_off_grid(a + b + last, shape, grid)
+  claim said_to_be_removed(a + b + last)
+    == said_to_be_removed(a) + said_to_be_removed(b) + said_to_be_removed(last)
+
+  prove every remark in last { (a + b + last).has(remark) }
 }
