@@ -82,7 +82,6 @@ proof fn extremes_grow(corners: [Point], axis: Int, low: Int, high: Int, cell: I
       and past(corner.ideal(), axis, max(high, cell) + 1) < 0
   } by {
     later_mark_is_less_passed(corner.ideal(), axis, min(low, cell), max(low, cell))
-    later_mark_is_less_passed(corner.ideal(), axis, min(high, cell) + 1, max(high, cell) + 1)
   }
 }
 
@@ -210,13 +209,7 @@ fn BoxTree.collect_around(self, inner: Bounds, edit items: List<Size>) {
     if (old items).has(item) or @leads_to(item, inner) { items.has(item) }
   }
 
-  for at, node in @nodes {
-    invariant every item: Size {
-      if (old items).has(item) or any done in @nodes[..at] { done.leads_to(item, inner) } {
-        items.has(item)
-      }
-    }
-
+  for node in @nodes {
     if not node.bounds.is_around(inner) { continue }
     match node.contents {
       :item(item) => items.push(item)

@@ -38,9 +38,7 @@ pub proof fn nudge_stays_inside(planes: [Plane], point: Ideal, way: Ideal) {
   require point.w > 0, is_inside(point, planes), is_open_way(planes, point, way)
   claim nudged(planes, point, way).w > 0 and is_inside(nudged(planes, point, way), planes)
 
-  prove every plane in planes { plane.ideal().dot(nudged(planes, point, way)) <= 0 } by {
-    space.dot_of_blend(point, shortness(planes, way), way, 1, plane.ideal())
-  }
+  prove every plane in planes { plane.ideal().dot(nudged(planes, point, way)) <= 0 }
 }
 
 // A plane in lowest terms is known by the points that it leaves outside.
@@ -67,10 +65,8 @@ pub proof fn heights_are_proportional(a: Ideal, b: Ideal, outside: Ideal, other:
 
   claim a.dot(other) * b.dot(outside) == b.dot(other) * a.dot(outside)
 
-  space.dot_of_blend(other, a.dot(outside), outside, -a.dot(other), a)
   space.dot_of_blend(other, a.dot(outside), outside, -a.dot(other), b)
   space.dot_of_blend(other, -a.dot(outside), outside, a.dot(other), a)
-  space.dot_of_blend(other, -a.dot(outside), outside, a.dot(other), b)
 }
 
 // Any planes that bound a solid include each one that it needs. Between a point that's well inside
@@ -92,11 +88,8 @@ pub proof fn needed_plane_is_shared(
 
   face = planes[at].ideal()
   middle = inside.blend(face.dot(outside), outside, -face.dot(inside))
-  prove face.dot(inside) < 0
   prove middle.w > 0
-  prove face.dot(middle) == 0 by {
-    space.dot_of_blend(inside, face.dot(outside), outside, -face.dot(inside), face)
-  }
+  prove face.dot(middle) == 0
 
   prove every i, plane in planes {
     i == at or plane.ideal().is_zero() or plane.ideal().dot(middle) < 0
@@ -107,9 +100,9 @@ pub proof fn needed_plane_is_shared(
   prove holds(planes, middle)
   prove not is_open_way(others, middle, outside) by {
     if is_open_way(others, middle, outside) {
+      // A short step outward would stay in the second solid, though it leaves the first.
       nudge_stays_inside(others, middle, outside)
       space.dot_of_blend(middle, shortness(others, outside), outside, 1, face)
-      prove holds(planes, nudged(others, middle, outside))
     }
   }
 
@@ -120,7 +113,6 @@ pub proof fn needed_plane_is_shared(
       if face.dot(way) == 0 { other.ideal().dot(way) <= 0 }
     } by {
       nudge_stays_inside(planes, middle, way)
-      prove holds(others, nudged(planes, middle, way))
       space.dot_of_blend(middle, shortness(planes, way), way, 1, other.ideal())
     }
 

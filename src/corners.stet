@@ -72,8 +72,6 @@ proof fn walk_meets_a_wall(planes: [Plane], point: Ideal, way: Ideal) {
     prove every plane in planes { plane.ideal().dot(walked(point, way, last)) <= 0 } by {
       dot_of_blend(point, last.ideal().dot(way), way, -last.ideal().dot(point), plane.ideal())
     }
-
-    prove is_first_wall(planes, point, way, last)
   } else {
     walk_meets_a_wall(rest, point, way)
     prove every wall in rest {
@@ -81,7 +79,6 @@ proof fn walk_meets_a_wall(planes: [Plane], point: Ideal, way: Ideal) {
         is_first_wall(planes, point, way, last)
       }
     } by {
-      prove last.ideal().dot(walked(point, way, wall)) > 0
       nearer_wall(point, way, wall, last, last)
       prove every plane in planes { plane.ideal().dot(walked(point, way, last)) <= 0 } by {
         nearer_wall(point, way, wall, last, plane)
@@ -102,8 +99,6 @@ proof fn nearer_wall(point: Ideal, way: Ideal, far: Plane, near: Plane, plane: P
   dot_of_blend(point, f.dot(way), way, -f.dot(point), n)
   dot_of_blend(point, f.dot(way), way, -f.dot(point), p)
   dot_of_blend(point, n.dot(way), way, -n.dot(point), n)
-  dot_of_blend(point, n.dot(way), way, -n.dot(point), p)
-  prove n.dot(way) > 0
   prove f.dot(way) * p.dot(walked(point, way, near))
     == n.dot(way) * p.dot(walked(point, way, far)) - p.dot(way) * n.dot(walked(point, way, far))
 }
@@ -166,8 +161,6 @@ proof fn way_turns_to_a_wall(walls: [Plane], way: Ideal, side: Ideal) {
       plane.ideal().dot(walked(way, toward, wall))
         == wall.ideal().dot(toward) * plane.ideal().dot(way)
           - wall.ideal().dot(way) * plane.ideal().dot(toward)
-    } by {
-      dot_of_blend(way, wall.ideal().dot(toward), toward, -wall.ideal().dot(way), plane.ideal())
     }
   }
 }
@@ -202,7 +195,6 @@ proof fn way_along_two_walls_is_an_edge(
   dot_of_blend(corner, shortness(planes, way), way, 1, left.ideal())
   dot_of_blend(corner, shortness(planes, way), way, 1, right.ideal())
   step_moves_the_point(corner, shortness(planes, way), way)
-  prove not right.ideal().cross(left.ideal()).is_zero()
 }
 
 pub spec fn has_an_edge(planes: [Plane], corner: Ideal) -> Bool {
@@ -326,7 +318,8 @@ pub proof fn corners_reach_furthest(planes: [Plane], limit: Ideal, point: Ideal)
   } by {
     outward = if limit.dot(way) >= 0 { way } else { way.scaled(-1) }
     prove every plane: Ideal { plane.dot(way.scaled(-1)) == -plane.dot(way) }
-    prove is_direction(outward) and runs_along(planes, point, outward) and limit.dot(outward) >= 0
+
+    // The solid is closed, so some plane is in the way.
     prove not search.holds(planes, outward)
     walk_meets_a_wall(planes, point, outward)
     prove every wall in planes {
@@ -341,14 +334,10 @@ pub proof fn corners_reach_furthest(planes: [Plane], limit: Ideal, point: Ideal)
         dot_of_blend(point, wall.ideal().dot(outward), outward, -wall.ideal().dot(point), plane)
       }
 
-      prove next.w > 0 and reaches_as_far(limit, point, next)
-      prove wall.ideal().dot(next) == 0 and wall.ideal().dot(point) != 0
       fewer_planes_are_missed(planes, point, next)
       corners_reach_furthest(planes, limit, next)
     }
   }
-
-  prove reaches_as_far(limit, point, point)
 }
 
 pub proof fn same_point_has_same_sides(a: Ideal, b: Ideal, plane: Ideal) {

@@ -69,8 +69,6 @@ fn Entry.removed_spans(self) -> List<Span> {
 
   var spans = List<Span>()
   for at, shape in @shapes {
-    invariant spans == @removed_before(at)
-
     if @fates[at].stays() {
       spans.append(shape.useless.map(face => face.span))
     } else {
@@ -88,7 +86,6 @@ fn without(text: [u8], spans: [Span]) -> List<u8> {
   var cleaned = List<u8>(), done: Size = 0
   for at, span in spans {
     invariant done <= text.size and cleaned == left_of(text, done, spans[..at])
-    invariant none_go(text, done, text.size, spans[..at])
 
     (start, end) = with_own_lines(text, span)
     cleaned.extend(text[done..start])
@@ -126,26 +123,12 @@ fn with_own_lines(text: [u8], span: Span) -> (Size, Size) {
   claim every at in 0..text.size { (result.0 <= at < result.1) == goes_with(text, span, at) }
 
   var start = span.start, end = text.skip(span.end, spaces)
-  spec rest = end
-  while start > 0 and spaces.has(text[start - 1]) {
-    invariant start <= span.start and every at in start..span.start { spaces.has(text[at]) }
-
-    start -= 1
-  }
-
+  while start > 0 and spaces.has(text[start - 1]) { start -= 1 }
   if text[end..].starts_with("//") { end += text[end..].find_or_end('\n') }
-  prove every from in 0..=text.size {
-    every to in 0..=text.size {
-      if are_own_lines(text, span, from, to) { from == start and to == end + 1 }
-    }
-  }
-
   if text[..start].ends_with("\n") and text[end..].starts_with("\n") {
-    prove rest == end or (text[rest] == '/' and text[rest + 1] == '/')
     prove are_own_lines(text, span, start, end + 1)
     (start, end + 1)
   } else {
-    prove not are_own_lines(text, span, start, end + 1)
     (span.start, span.end)
   }
 }

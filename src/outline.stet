@@ -50,18 +50,11 @@ fn edges_of(planes: [Plane]) -> List<Edge> {
 
   var edges = List<Edge>()
   for left in 0..planes.size {
-    invariant every edge in edges { is_end(planes, edge.from) and is_end(planes, edge.to) }
-    invariant every done in 0..left {
-      every right in 0..done { has_ends_of(edges, planes, planes[done], planes[right]) }
-    }
-
     for right in 0..left {
       invariant every edge in edges { is_end(planes, edge.from) and is_end(planes, edge.to) }
       invariant every done in 0..left {
         every other in 0..done { has_ends_of(edges, planes, planes[done], planes[other]) }
       }
-
-      invariant every done in 0..right { has_ends_of(edges, planes, planes[left], planes[done]) }
 
       (from, to) = edge_between(planes[left], planes[right], planes) else continue
       edges.push(Edge { from, to, left, right })
@@ -86,6 +79,8 @@ fn edge_between(left: Plane, right: Plane, planes: [Plane]) -> (Point, Point)? {
   var from = take ray.0, to = take ray.1
   for at, plane in planes {
     invariant is_inside(from.ideal(), planes[..at]) and is_inside(to.ideal(), planes[..at])
+
+    // No cut loses a point of the edge.
     invariant spans_edge(planes, left, right, from.ideal(), to.ideal())
 
     (from_side, to_side) = (plane.dot(from).sign(), plane.dot(to).sign())
@@ -121,10 +116,7 @@ fn first_ray(left: Plane, right: Plane, planes: [Plane]) -> (Point, Point)? {
 
   forward = left.cross(right)
   if forward.is_zero() { return none }
-  across = planes.first_where(plane => plane.dot(forward).sign() != 0) else {
-    proof endless_line_has_no_corner(planes, forward.ideal())
-    return none
-  }
+  across = planes.first_where(plane => plane.dot(forward).sign() != 0) else return none
 
   point = meeting_point(left, right, across)
   if across.dot(forward).sign() < 0 {

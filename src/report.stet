@@ -37,8 +37,6 @@ pub fn report_on(entry: Entry, style: Style) -> Report {
 
   var details = "", counts = Map<Finding, Int>()
   for at, shape in entry.shapes {
-    invariant has_sections(details.bytes, entry, at, style, [])
-
     remarks = remarks_on(entry, at, style.grid)
     for remark in remarks { counts.increment(remark.finding) }
     text = section_on(shape, remarks, style)
@@ -83,11 +81,7 @@ fn section(name: Str, lines: [Text]) -> Text {
   claim result.bytes == section_of(name, lines)
 
   var text = "\n{name}\n"
-  for at, line in lines {
-    invariant text.bytes == section_of(name, lines[..at])
-
-    text.add("  {line}\n")
-  }
+  for line in lines { text.add("  {line}\n") }
 
   text
 }
@@ -139,11 +133,8 @@ fn remarks_on(entry: Entry, at: Size, grid: Grid) -> List<Remark> {
   (shape, fate) = (entry.shapes[at], entry.fates[at])
   var remarks = List<Remark>()
   if fate_remark(entry.shapes, shape, fate) is some(remark) { remarks.push(remark) }
-  prove said_to_be_removed(remarks) == if fate.stays() { [] } else { [shape.block.span] }
   if not fate.stays() { return remarks }
-  (faces, corners) = (face_remarks(shape), corner_remarks(shape, grid))
-  proof remarks_add_up(remarks, faces, corners, shape, grid)
-  remarks + faces + corners
+  remarks + face_remarks(shape) + corner_remarks(shape, grid)
 }
 
 fn fate_remark(shapes: [Shape], shape: Shape, fate: Fate) -> Remark? {

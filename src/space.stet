@@ -146,10 +146,7 @@ fn Vector.without_factor(self, factor: Whole) -> Vector {
     w: @w.without_factor(factor),
   }
 
-  prove @ideal() == rest.ideal().scaled(factor.value())
-  prove every other: Ideal { same_sign(other.dot(rest.ideal()), other.dot(@ideal())) } by {
-    dot_of_scaled(rest.ideal(), factor.value(), other)
-  }
+  prove every other: Ideal { same_sign(other.dot(rest.ideal()), other.dot(@ideal())) }
 
   rest
 }
@@ -161,12 +158,10 @@ pub proof fn lowest_terms_are_unique(a: Vector, a_factor: Int, b: Vector, b_fact
   claim a == b
 
   if not a.ideal().is_zero() {
-    prove not b.ideal().is_zero()
     lowest_has_larger_factor(a.ideal(), a_factor, b.ideal(), b_factor)
     lowest_has_larger_factor(b.ideal(), b_factor, a.ideal(), a_factor)
   }
 
-  prove a.ideal() == b.ideal()
   equal_by_ideal(a, b)
 }
 
@@ -209,7 +204,6 @@ pub fn plane_through(a: [Int; 3], b: [Int; 3], c: [Int; 3]) -> Plane {
   to_last = Vector(c[0], c[1], c[2], 1).blend(Whole(1), middle, Whole(-1))
   normal = to_first.cross(to_last)
   spec ideal_normal = step(b, a).cross(step(b, c))
-  prove to_first.ideal() == step(b, a) and to_last.ideal() == step(b, c)
   plane = Vector { ..normal, w: normal.dot(middle).negated() }
   prove every point: Ideal { point.dot(plane.ideal()) == height_over(a, b, c, point) } by {
     dot_with_offset(ideal_normal, ideal_normal.dot(middle.ideal()), point)

@@ -42,12 +42,7 @@ fn likeness_of(shape: Shape) -> Likeness {
 
   var sides = shape.needed.map(face => Side { plane: face.plane, material: face.material })
   proof planes_differ(shape)
-  prove have_own_planes(sides)
-  prove is_strict_weak_order(sides, comes_before)
   sides.sort_with((a, b) => a.plane.sorts_before(b.plane))
-  prove have_own_planes(sides)
-  prove sides.sorted(comes_before)
-  proof order_is_strict(sides)
   Likeness { owner: shape.block.owner(), has_volume: shape.kind.has_volume(), sides }
 }
 

@@ -24,15 +24,6 @@ proof fn bytes_go(text: [u8], spans: [Span], span: Span, from: Int, to: Int) {
   if from < to { bytes_go(text, spans, span, from, to - 1) }
 }
 
-proof fn later_span_changes_nothing(text: [u8], spans: [Span], count: Int) {
-  require 0 <= count <= text.size, spans.size > 0
-  require every at in 0..count { not goes_with(text, spans[spans.size - 1], at) }
-  decreases count
-  claim left_of(text, count, spans) == left_of(text, count, spans[..spans.size - 1])
-
-  if count > 0 { later_span_changes_nothing(text, spans, count - 1) }
-}
-
 proof fn one_more_cut(text: [u8], spans: [Span], done: Int, start: Int, end: Int) {
   require 0 <= done <= start <= end <= text.size, spans.size > 0
   require none_go(text, done, text.size, spans[..spans.size - 1])
@@ -44,7 +35,6 @@ proof fn one_more_cut(text: [u8], spans: [Span], done: Int, start: Int, end: Int
     == left_of(text, done, spans[..spans.size - 1]) + text[done..start]
   claim none_go(text, end, text.size, spans)
 
-  later_span_changes_nothing(text, spans, done)
   bytes_stay(text, spans, done, start)
   bytes_go(text, spans, spans[spans.size - 1], start, end)
 }

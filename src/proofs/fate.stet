@@ -7,8 +7,6 @@ import ../solid
 proof fn deserved_fate_opens_no_hole(shapes: [Shape], fates: [Fate], at: Int) {
   require 0 <= at < shapes.size, fates.size == shapes.size, is_deserved(shapes, fates, at)
   claim if shapes[at].kind.has_volume() { is_still_filled(shapes, fates, shapes[at]) }
-
-  prove shapes[at].is_within(shapes[at])
 }
 
 // Some listed corner of a closed block is as far out as any given point of it.
@@ -17,8 +15,6 @@ proof fn listed_corner_reaches(block: Shape, limit: Ideal, point: Ideal) {
   claim any corner in block.outline.corners { corners.reaches_as_far(limit, point, corner.ideal()) }
 
   planes = level.planes_of(block.needed)
-  shape.needed_planes_bound_it(block)
-  prove not solid.has_open_end(planes)
   corners.corners_reach_furthest(planes, limit, point)
   prove every found: Ideal {
     every corner in block.outline.corners {
@@ -59,14 +55,6 @@ proof fn point_is_within_extremes(block: Shape, point: Ideal, axis: Int, low: In
   require box_tree.are_extremes(block.outline.corners, axis, low, high)
   claim box_tree.past(point, axis, low) >= 0 and box_tree.past(point, axis, high + 1) < 0
 
-  prove every other: Ideal {
-    wall_at(axis, low, -1).dot(other) == -box_tree.past(other, axis, low)
-  }
-
-  prove every other: Ideal {
-    wall_at(axis, high + 1, 1).dot(other) == box_tree.past(other, axis, high + 1)
-  }
-
   listed_corner_reaches(block, wall_at(axis, low, -1), point)
   listed_corner_reaches(block, wall_at(axis, high + 1, 1), point)
 }
@@ -88,8 +76,6 @@ proof fn buried_block_has_smaller_bounds(inner: Shape, small: Bounds, outer: Sha
           or small.high[axis].value() <= high)
     } by {
       point_is_within_extremes(outer, corner.ideal(), axis, low, high)
-      box_tree.later_mark_is_less_passed(corner.ideal(), axis, small.low[axis].value() + 1, low)
-      box_tree.later_mark_is_less_passed(corner.ideal(), axis, high + 1, small.high[axis].value())
     }
   }
 }
@@ -115,19 +101,7 @@ proof fn twin_buries_alike(inner: Shape, outer: Shape, twin: Shape) {
 
   twins.twins_have_one_look(twin, outer)
   shape.needed_planes_bound_it(twin)
-  shape.needed_planes_bound_it(outer)
   prove not solid.has_open_end(level.planes_of(twin.block.faces))
-}
-
-proof fn burial_carries_over(inner: Shape, middle: Shape, outer: Shape) {
-  require is_buried_in(inner, middle), is_buried_in(middle, outer), are_one_stuff(middle, outer)
-  claim is_buried_in(inner, outer)
-  claim if are_one_stuff(inner, middle) { are_one_stuff(inner, outer) }
-}
-
-proof fn blocks_inside_each_other_are_twins(a: Shape, b: Shape) {
-  require is_buried_in(a, b), is_buried_in(b, a), are_one_stuff(a, b)
-  claim are_twins(a, b)
 }
 
 // How many of the first `count` blocks are hosts that could stand in for this one.
@@ -148,13 +122,7 @@ proof fn host_has_fewer_hosts(shapes: [Shape], is_host: [Bool], at: Int, host: I
   claim hosts_over(shapes, is_host, host, count) + (if host < count { 1 } else { 0 })
     <= hosts_over(shapes, is_host, at, count)
 
-  if count > 0 {
-    host_has_fewer_hosts(shapes, is_host, at, host, count - 1)
-    if is_host_of(shapes, count - 1, host, :same_stuff) {
-      burial_carries_over(shapes[at], shapes[host], shapes[count - 1])
-      if count - 1 == at { blocks_inside_each_other_are_twins(shapes[at], shapes[host]) }
-    }
-  }
+  if count > 0 { host_has_fewer_hosts(shapes, is_host, at, host, count - 1) }
 }
 
 // Going from a host to one that it's buried in, and so on, ends at an anchor.
@@ -170,27 +138,6 @@ proof fn host_has_an_anchor(shapes: [Shape], is_host: [Bool], is_anchor: [Bool],
   } by {
     host_has_fewer_hosts(shapes, is_host, at, host, shapes.size)
     host_has_an_anchor(shapes, is_host, is_anchor, host)
-    anchor_is_passed_down(shapes, is_anchor, at, host)
-  }
-}
-
-proof fn anchor_is_passed_down(shapes: [Shape], is_anchor: [Bool], at: Int, host: Int) {
-  require 0 <= at < shapes.size, 0 <= host < shapes.size, is_anchor.size == shapes.size
-  require is_host_of(shapes, host, at, :any_stuff), not are_twins(shapes[host], shapes[at])
-  require is_anchor[host] or has_host(shapes, is_anchor, host, :same_stuff)
-  claim has_host(shapes, is_anchor, at, :any_stuff)
-  claim if are_one_stuff(shapes[at], shapes[host]) { has_host(shapes, is_anchor, at, :same_stuff) }
-
-  prove every anchor in 0..shapes.size {
-    if is_host_of(shapes, anchor, host, :same_stuff) {
-      is_host_of(shapes, anchor, at, :any_stuff)
-        and if are_one_stuff(shapes[at], shapes[host]) {
-          is_host_of(shapes, anchor, at, :same_stuff)
-        }
-    }
-  } by {
-    burial_carries_over(shapes[at], shapes[host], shapes[anchor])
-    if anchor == at { blocks_inside_each_other_are_twins(shapes[host], shapes[at]) }
   }
 }
 
@@ -232,6 +179,5 @@ proof fn anchors_are_enough(
       and not are_twins(shapes[at], shapes[host]) {
     twin_buries_alike(shapes[at], shapes[host], shapes[first])
     host_has_an_anchor(shapes, is_host, is_anchor, first)
-    anchor_is_passed_down(shapes, is_anchor, at, first)
   }
 }

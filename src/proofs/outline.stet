@@ -94,15 +94,6 @@ proof fn way_to_is_a_direction(to: Ideal, from: Ideal) {
   claim way_to(to, from).w == 0
   claim every plane: Ideal {
     plane.dot(way_to(to, from)) == from.w * plane.dot(to) - to.w * plane.dot(from)
-  } by {
-    space.dot_of_blend(to, from.w, from, -to.w, plane)
-  }
-}
-
-proof fn endless_line_has_no_corner(planes: [Plane], way: Ideal) {
-  require way.w == 0, not way.is_zero(), every plane in planes { plane.ideal().dot(way) == 0 }
-  claim every point: Ideal { not is_corner(planes, point) } by {
-    prove geometry.runs_along(planes, point, way)
   }
 }
 
@@ -122,7 +113,6 @@ proof fn ray_spans_edge(
   claim spans_edge(planes, left, right, start, way) and spans_edge(planes, left, right, way, start)
 
   prove way.w == 0 and is_on_both(left, right, way)
-  prove not forward_of(left, right).is_zero()
   prove every point: Ideal {
     if is_on_edge(planes, left, right, point) {
       is_between(start, way, point) and is_between(way, start, point)
@@ -141,7 +131,6 @@ proof fn ray_spans_edge(
       )
       space.dot_of_scaled(forward_of(left, right), sign, plane)
       prove across.ideal().dot(way_to(point, start)) <= 0
-      prove plane.dot(way_to(point, start)) <= 0 by { cases sign == 1 }
     }
   }
 }
@@ -188,7 +177,6 @@ proof fn cut_is_a_stop(
   if cut.w > 0 {
     prove inside.w > 0 or outside.w > 0
     way_to_is_a_direction(outside, inside)
-    prove plane.ideal().dot(way_to(outside, inside)) > 0
     geometry.direction_has_length(forward)
     line_has_one_direction(
       left.ideal(),
@@ -313,7 +301,6 @@ proof fn stop_is_a_corner(planes: [Plane], left: Plane, right: Plane, end: Ideal
     }
   } by {
     line_has_one_direction(left.ideal(), right.ideal(), way, plane.ideal(), way)
-    prove way.dot(way) == 0
     if not way.is_zero() { geometry.direction_has_length(way) }
   }
 }
@@ -327,7 +314,6 @@ proof fn corner_is_an_end(planes: [Plane], from: Ideal, to: Ideal, corner: Ideal
   prove w_axis().dot(from) == from.w
     and w_axis().dot(to) == to.w
     and w_axis().dot(corner) == corner.w
-  prove from.w > 0 or to.w > 0
 
   (end, other) = if from.w > 0 { (from, to) } else { (to, from) }
   prove every plane in planes {
@@ -335,16 +321,11 @@ proof fn corner_is_an_end(planes: [Plane], from: Ideal, to: Ideal, corner: Ideal
       is_same_point(other, corner)
     }
   } by {
-    space.dot_of_scaled(plane.ideal(), -1, end)
-    space.dot_of_scaled(plane.ideal(), -1, other)
-    space.dot_of_scaled(plane.ideal(), -1, corner)
     only_the_end_is_left(plane.ideal().scaled(-1), end, other, corner)
   }
 
   if not is_same_point(other, corner) {
     way_to_is_a_direction(end, corner)
-    prove geometry.runs_along(planes, corner, way_to(end, corner))
-    prove way_to(end, corner).is_zero()
     prove is_same_point(end, corner)
   }
 }
@@ -371,6 +352,7 @@ proof fn ends_are_corners(
     corner_is_an_end(planes, from.ideal(), to.ideal(), corner)
   }
 
+  // Three planes that share no line meet at each end that isn't a direction.
   if start.w > 0 { stop_is_a_corner(planes, left, right, from.ideal()) }
   if end.w > 0 { stop_is_a_corner(planes, left, right, to.ideal()) }
 }

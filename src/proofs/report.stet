@@ -19,12 +19,3 @@ proof fn sections_stay(
     sections_stay(text, entry, count - 1, style, last.bytes + rest, more)
   }
 }
-
-proof fn remarks_add_up(a: [Remark], b: [Remark], last: [Remark], shape: Shape, grid: Grid) {
-  require lists_off_grid(last, shape, grid)
-  claim lists_off_grid(a + b + last, shape, grid)
-  claim said_to_be_removed(a + b + last)
-    == said_to_be_removed(a) + said_to_be_removed(b) + said_to_be_removed(last)
-
-  prove every remark in last { (a + b + last).has(remark) }
-}

@@ -32,7 +32,6 @@ proof fn gcd_leaves_lowest_terms(all: Ideal, factor: Int, lowest: Ideal) {
 
   prove all.dot(weights) == factor
   dot_of_scaled(lowest, factor, weights)
-  prove lowest.dot(weights) == 1
 }
 
 proof fn lowest_has_larger_factor(a: Ideal, a_factor: Int, b: Ideal, b_factor: Int) {
@@ -43,8 +42,6 @@ proof fn lowest_has_larger_factor(a: Ideal, a_factor: Int, b: Ideal, b_factor: I
   prove every weights: Ideal {
     if a.dot(weights) == 1 { a_factor >= b_factor }
   } by {
-    dot_of_scaled(a, a_factor, weights)
     dot_of_scaled(b, b_factor, weights)
-    prove a_factor == b_factor * b.dot(weights)
   }
 }

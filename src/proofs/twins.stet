@@ -27,17 +27,6 @@ pub spec fn faces_match(faces: [Face], others: [Face]) -> Bool {
   }
 }
 
-spec fn have_own_planes(sides: [Side]) -> Bool {
-  every j in 0..sides.size {
-    every i in 0..j { sides[i].plane.ideal() != sides[j].plane.ideal() }
-  }
-}
-
-proof fn order_is_strict(sides: [Side]) {
-  require have_own_planes(sides), sides.sorted(comes_before)
-  claim sides.strictly_sorted(comes_before)
-}
-
 proof fn planes_differ(shape: Shape) {
   claim every i, face in shape.needed {
     every j, other in shape.needed { i == j or face.plane.ideal() != other.plane.ideal() }
@@ -52,7 +41,6 @@ proof fn one_solid_has_one_set_of_planes(block: Shape, other: Shape, at: Int) {
   (planes, others) = (level.planes_of(block.needed), level.planes_of(other.needed))
   shape.needed_planes_bound_it(block)
   shape.needed_planes_bound_it(other)
-  prove convex.have_one_solid(planes, others)
   prove every inside: space.Ideal {
     every outside: space.Ideal {
       if inside.w > 0
@@ -70,7 +58,6 @@ pub proof fn twins_have_one_look(block: Shape, other: Shape) {
   require are_twins(block, other)
   claim faces_match(block.needed, other.needed) and faces_match(other.needed, block.needed)
 
-  prove every face in block.needed { convex.divide_alike(face.plane, face.plane) }
   prove every at, face in block.needed {
     any like in other.needed { like.plane == face.plane }
   } by {
@@ -104,8 +91,6 @@ proof fn likeness_tells_twins(a: Shape, a_likeness: Likeness, b: Shape, b_likene
 
   if are_twins(a, b) {
     twins_have_one_look(a, b)
-    prove every side in a_likeness.sides { b_likeness.sides.has(side) }
-    prove every side in b_likeness.sides { a_likeness.sides.has(side) }
     same_members_sorted(a_likeness.sides, b_likeness.sides, comes_before)
   } else if a.kind.has_volume() and a_likeness == b_likeness {
     one_look_makes_twins(a, b)

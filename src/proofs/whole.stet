@@ -34,11 +34,8 @@ proof fn small_gcd_is_euclids(a: Int, b: Int) {
 
   if a != 0 or b != 0 {
     (own, euclids, parts, weights) = (a.gcd(b), gcd_of(a, b), gcd_parts(a, b), gcd_weights(a, b))
-    prove a == a / own * own and b == b / own * own
     multiple_is_no_smaller(euclids, a / own * weights.first + b / own * weights.second, own)
     multiple_leaves_nothing(parts.first, euclids)
-    multiple_leaves_nothing(parts.second, euclids)
-    prove euclids <= Int.max_value()
     prove own % euclids == 0
   }
 }
