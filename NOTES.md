@@ -3,6 +3,10 @@
 ## Open questions
 - **What is an entity that has two `classname` keys?** Tools differ on which one counts. So it's
   part of the world only if each of them is `worldspawn` or `func_group`.
+- **May cleaning join two lines if that changes how a quote is read?** Take `"wad" "c:\quake\" {`,
+  a block of several lines that goes, and then `} "key" "value"`. The cleaned level has both keys on
+  one line, where `\"` no longer ends the value, so it can't be checked again. Keeping a line break
+  would bend rule 6, so for now rule 6 wins. It can't happen if each block and face starts its line.
 
 ## Rules that must always hold
 1. Every corner that's reported lies on or inside all of its block's planes, in exact fractions.
