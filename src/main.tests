@@ -156,6 +156,15 @@ test "entries that would share a report are refused" with scenarios {
   })
 }
 
+test "a space at either end makes a name a different one" with scenarios {
+  name = each("sound .map", " sound.map")
+  with_tool(() => {
+    write_file("in/{name}", doubled())
+    expect run_command("sound.map 'in/{name}' -o out").exit_code == 1
+    expect read_file("out/sound.clean.map") == sound()
+  })
+}
+
 test "an entry is never overwritten" with scenarios {
   name = each("sound.clean.map", "sound.report.txt")
   with_tool(() => {

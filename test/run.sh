@@ -46,3 +46,17 @@ cp "$yard" results/yard.clean.map
 ln -s results/yard.clean.map other.map
 expect_exit 2 "$yard" other.map --out results
 cmp other.map "$yard"
+
+# An entry whose file or results are out of reach doesn't stop the next one.
+long=$(printf '%0246d' 0).map
+cp "$yard" "$long"
+mkdir other
+cp "$yard" other/mine.map
+ln -s loop.map loop.map
+for bad in loop.map "$long" other/mine.map; do
+  rm -f linked/yard.*
+  expect_exit 2 "$bad" "$yard" --out linked
+  cmp linked/yard.report.txt results/yard.report.txt
+done
+grep -q '^not checked: loop.map: ' linked/loop.report.txt
+cmp mine.map "$yard"
