@@ -1,4 +1,5 @@
 // These tests run the real main on a simulated machine.
+import file_details
 import server/scenarios { CommandResult, check_concurrent, read_file, run_command, write_file }
 import ./samples { braced, class_text, cube_lines, entity_text, key_line }
 
@@ -144,6 +145,76 @@ test "a bad entry loses its old results, and doesn't stop the others" with scena
 
     expect read_file("out/doubled.report.txt") == "not checked: {reason}"
     expect read_file("out/doubled.clean.map") is none
+  })
+}
+
+type Trouble =
+  | fine
+  | garbled
+  | missing
+  | folder
+  | forbidden
+  | link_to_itself
+  | long_name
+  | report_is_forbidden
+  | level_is_link_to_itself
+  | level_is_folder
+
+type Troubles = List<Trouble> where 1 <= it.size <= 4
+
+fn forbid(path: Str) {
+  scenarios.main_host().edit_disk(disk => disk.denied.push(path))
+}
+
+fn link_to_itself(folder: Str, name: Str) {
+  io.make_folders("./{folder}")
+  file_details.make_symlink(system.any_path(name), system.any_path("{folder}/{name}"))
+}
+
+// Makes an entry, and gives its results the same trouble in both folders. Returns its stem.
+fn make_entry(trouble: Trouble, number: Size) -> Text {
+  stem = "a".repeat(if trouble is :long_name { 246 } else { 1 }) + " ".repeat(number)
+  source = "in/{stem}.map"
+  match trouble {
+    :missing => {}
+    :garbled => write_file(source, "\{")
+    :folder => write_file("{source}/inner.map", sound())
+    :forbidden => forbid(source)
+    :link_to_itself => link_to_itself("in", "{stem}.map")
+    else => write_file(source, entity_text([cube_lines(0, number)]))
+  }
+
+  for out in ["alone", "together"] {
+    match trouble {
+      :report_is_forbidden => forbid("{out}/{stem}.report.txt")
+      :level_is_link_to_itself => link_to_itself(out, "{stem}.clean.map")
+      :level_is_folder => write_file("{out}/{stem}.clean.map/inner.map", sound())
+      else => {}
+    }
+  }
+
+  stem
+}
+
+test "entries that are checked together fare just as each does alone" (troubles: Troubles)
+    with scenarios {
+  with_tool(() => {
+    var stems = List<Text>(), expected = CommandResult {}
+    for number, trouble in troubles {
+      stem = make_entry(trouble, number)
+      alone = run_command("'in/{stem}.map' -o alone")
+      expect (alone.exit_code < 2) == (trouble is :fine)
+      expected.exit_code = max(expected.exit_code, alone.exit_code)
+      expected.stdout.add(alone.stdout)
+      expected.stderr.add(alone.stderr.replace("alone/", "together/"))
+      stems.push(stem)
+    }
+
+    entries = stems.map(stem => "'in/{stem}.map'").join(" ")
+    expect run_command("{entries} -o together") == expected
+    for name in stems.flat_map(stem => ["{stem}.report.txt", "{stem}.clean.map"]) {
+      expect read_file("together/{name}") == read_file("alone/{name}")
+    }
   })
 }
 
