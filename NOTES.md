@@ -33,8 +33,10 @@
   with any other, or with Quake III's patches or `brushDef`, isn't checked.
 - An entry that isn't checked gets a report that says why, and its old cleaned level is removed. The
   other entries are still checked.
+- If one of an entry's results is out of reach, as when its name is too long or it's a link out of
+  the folder, both are left alone, and the reason is only printed.
 - Nothing is checked if two entries have the same name, apart from case, or if a result would be
-  written over an entry.
+  written over an entry, or if the disk fails while that's being looked for.
 - Runs that share an output folder take turns.
 - Entities, and the blocks in each, are numbered from 0. Line numbers are the entry's own.
 - A material is a texture's name, in either case, and any Quake II flags. Alignment doesn't count,

@@ -65,27 +65,34 @@ fn job_for(file: cli.File, out: Path) -> Job {
   Job { source: file.path(), file_name, report: "{out}/{report}", cleaned: "{out}/{cleaned}" }
 }
 
+data FileId { device: Int, inode: Int }
+
+// A path that's out of reach has none, and only fails its own entry, when that one's turn comes. A
+// failing disk stops the run, since it may hide an entry that would be overwritten.
+fn file_at(path: Path) -> FileId? {
+  found = io.stat(path) catch io.Error { reason: :denied | :invalid, .. } { return none }
+  found.map(file => FileId { device: file.device, inode: file.inode })
+}
+
 // Says why the run would write over an entry, or over another entry's results, if it would.
 fn clash_among(jobs: [Job]) -> Text? {
-  // Some disks don't tell upper case from lower.
+  // Some disks don't tell upper case from lower. The slashes keep the key from being trimmed.
   var taken = Map<Text, Size>()
   for at, job in jobs {
-    first = taken.get_or_insert(unicode.name_key(stem_of(job.file_name)), at)
+    first = taken.get_or_insert(unicode.name_key("/{stem_of(job.file_name)}/"), at)
     if first != at {
       both = "{jobs[first].source.display()} and {job.source.display()}"
       return "{both} would share a report, so rename one"
     }
   }
 
-  var outputs = Set<(Int, Int)>()
+  var outputs = Set<FileId>()
   for path in jobs.flat_map(job => [job.report, job.cleaned]) {
-    if io.stat(path) is some(file) { outputs.add((file.device, file.inode)) }
+    if file_at(path) is some(file) { outputs.add(file) }
   }
 
   for job in jobs {
-    // An entry that's out of reach is reported when its turn comes.
-    found = io.stat(job.source) catch io.Error { reason: :denied, .. } { continue }
-    if found is some(file) and outputs.has((file.device, file.inode)) {
+    if file_at(job.source) is some(file) and outputs.has(file) {
       return "{job.source.display()} would be overwritten, so choose another --out"
     }
   }
@@ -117,6 +124,10 @@ fn check_entry(job: Job, style: Style) -> Outcome {
       }
     }
   }
+
+  // The search for clashes couldn't see a result that's out of reach, so this entry stops here.
+  _ = io.stat(job.report)
+  _ = io.stat(job.cleaned)
 
   io.remove(job.report)
   text = io.read(job.source) catch e { return refuse(job, e.unquoted()) }

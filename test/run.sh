@@ -60,3 +60,9 @@ for bad in loop.map "$long" other/mine.map; do
 done
 grep -q '^not checked: loop.map: ' linked/loop.report.txt
 cmp mine.map "$yard"
+
+# A result that's out of reach is left alone, since it may be an entry too.
+mkdir hidden
+ln -s ../mine.map hidden/yard.report.txt
+expect_exit 2 "$yard" hidden/yard.report.txt --out hidden
+cmp hidden/yard.report.txt "$yard"
