@@ -2,6 +2,8 @@
 """Checks that the built program isn't slow on a round block of many faces."""
 import math
 import os
+import random
+import resource
 import subprocess
 
 
@@ -22,14 +24,45 @@ def ball(sides, rings):
     return faces
 
 
-def check(faces):
+def rim_point(sides, side, height):
+    around = 2 * math.pi * side / sides
+    return (round(60000 * math.cos(around)), round(60000 * math.sin(around)), height)
+
+
+def tower(sides, is_pointed):
+    faces = [[(0, 0, 0), (1, 0, 0), (0, 1, 0)], [(0, 0, 512), (0, 1, 512), (1, 0, 512)]]
+    for side in range(sides):
+        top = (0, 0, 512) if is_pointed else rim_point(sides, side, 512)
+        faces.append([rim_point(sides, side, 0), top, rim_point(sides, side + 1, 0)])
+    return faces[:1] + faces[2:] if is_pointed else faces
+
+
+def seconds_used():
+    """Counts the processor's time and not the clock's, so a busy machine makes little difference."""
+    usage = resource.getrusage(resource.RUSAGE_CHILDREN)
+    return usage.ru_utime + usage.ru_stime
+
+
+def seconds_for(faces):
     lines = [" ".join("( %d %d %d )" % point for point in face) + " stone\n" for face in faces]
     with open("round.map", "w") as level:
         level.write("{\n{\n%s}\n}\n" % "".join(lines))
     command = [os.environ["PROGRAM"], "round.map", "-o", "out"]
+    start = seconds_used()
     summary = subprocess.run(command, capture_output=True, text=True, timeout=60).stdout
     assert summary.startswith("round.map: kept 1 of 1 block;"), summary
     assert "open-ended" not in summary and "useless" not in summary, summary
+    return seconds_used() - start
 
 
-check(ball(32, 32))
+# A step that meets the faces in order can do new work for each one, which multiplies its time by
+# their number. So no order may be much slower than a random one.
+blocks = {"cylinder": tower(700, False), "cone": tower(700, True), "ball": ball(24, 16)}
+for name, faces in blocks.items():
+    shuffled = seconds_for(random.Random(1).sample(faces, len(faces)))
+    orders = {"as built": faces, "backward": faces[::-1], "west to east": sorted(faces)}
+    for order, ordered in orders.items():
+        taken = seconds_for(ordered)
+        assert taken < 3 * shuffled, f"{name}, {order}: {taken:.1f} s, but {shuffled:.1f} s shuffled"
+
+seconds_for(ball(32, 32))
