@@ -2,6 +2,7 @@
 // planes leave of that line is an edge.
 part proofs/outline
 
+import random
 import ./convex
 import ./corners as geometry { has_edge_at, is_corner, is_on_both, is_same_point }
 import ./search { is_inside }
@@ -48,6 +49,9 @@ fn edges_of(planes: [Plane]) -> List<Edge> {
     every right in 0..left { has_ends_of(result, planes, planes[left], planes[right]) }
   }
 
+  walls = in_cutting_order(planes)
+  proof order_changes_no_edge(planes, walls)
+
   var edges = List<Edge>()
   for left in 0..planes.size {
     for right in 0..left {
@@ -56,12 +60,27 @@ fn edges_of(planes: [Plane]) -> List<Edge> {
         every other in 0..done { has_ends_of(edges, planes, planes[done], planes[other]) }
       }
 
-      (from, to) = edge_between(planes[left], planes[right], planes) else continue
+      (from, to) = edge_between(planes[left], planes[right], walls) else continue
       edges.push(Edge { from, to, left, right })
     }
   }
 
   edges
+}
+
+// Most pairs of planes have no edge. In a random order a few cuts show that, but in the order of a
+// ball's faces nearly every plane cuts a little more off the line.
+fn in_cutting_order(planes: [Plane]) -> List<Plane> {
+  claim is_permutation(result, planes)
+
+  var walls = copy planes, rng = random.new(0)
+  rng.shuffle(edit walls)
+  if walls.size < 3 { return walls }
+
+  // Only a cylinder's ends cross the lines in which its sides meet, so one of those comes early.
+  along = walls[0].cross(walls[1])
+  if walls.find_where(wall => wall.dot(along).sign() != 0) is some(end) { walls.swap(2, end) }
+  walls
 }
 
 // Returns the part of two planes' line that's inside all of the planes, unless it has no length.

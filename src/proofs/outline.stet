@@ -16,6 +16,20 @@ spec fn has_ends_of(edges: [Edge], planes: [Plane], left: Plane, right: Plane) -
   }
 }
 
+proof fn order_changes_no_edge(planes: [Plane], walls: [Plane]) {
+  require is_permutation(walls, planes)
+  claim every point: Ideal { is_corner(walls, point) == is_corner(planes, point) }
+  claim every left in planes {
+    every right in planes {
+      every point: Ideal {
+        has_edge_at(walls, left, right, point) == has_edge_at(planes, left, right, point)
+      }
+    }
+  }
+
+  prove every point: Ideal { is_inside(point, walls) == is_inside(point, planes) }
+}
+
 // A point is on a segment if no plane can cut it off and leave both ends.
 spec fn is_between(from: Ideal, to: Ideal, point: Ideal) -> Bool {
   opaque
