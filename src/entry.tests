@@ -20,6 +20,14 @@ test "one that shares a line leaves the rest of it" {
   expect check("\{\{{faces}{high_lid}}\{{faces}}} // end").cleaned() == "\{\{{faces}}} // end".bytes
 }
 
+test "a level can be checked again if cleaning joins a folder's line to another key's" {
+  wad = `"wad" "c:\quake\"`
+  text = "\{\n{wad} {braced(cube_lines(8, 0)).trim()} \"message\" \"hi\"\n}\n"
+  cleaned = check(text).cleaned()
+  expect cleaned == "\{\n{wad}  \"message\" \"hi\"\n}\n".bytes
+  expect check(cleaned).cleaned() == cleaned
+}
+
 type Spot = Int where 0 <= it <= 3
 data Sketch { low: Spot, high: Spot, lids: Spot, is_open: Bool, is_wood: Bool }
 

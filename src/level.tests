@@ -79,6 +79,14 @@ test "a value may hold braces, slashes, quotes and line breaks" {
   expect blocks.map(block => block.span.line) == [3 + value.count("\n")]
 }
 
+test "a value that ends in a backslash may share its line with other quotes" {
+  line = each(
+    `"wad" "c:\quake\" "classname" "worldspawn"`,
+    `"classname" "worldspawn" "wad" "c:\\quake\\" // the "id1" set`,
+  )
+  expect parse("\{\n{line}\n\{ }\n}")[0].is_in_world
+}
+
 test "a bad face is refused, with its line" {
   (text, mistake) = each(
     ("( 0 0 0.5 ) ( 0 1 0 ) ( 1 0 0 ) stone", Mistake.not_whole),
