@@ -109,3 +109,47 @@ test "a file that's empty or cut short is refused" {
   expect parse("\{ \{ {top} stone 0 0") fails Unreadable { line: 1, mistake: :in_block }
   expect parse("\{ }\n}") fails Unreadable { line: 2, mistake: :no_entity }
 }
+
+table Value      | spelling: Str {
+  empty          | ""
+  plain          | `start here`
+  folder         | `c:\quake\`
+  doubled_folder | `c:\\quake\\`
+  speech         | `\"hi\" and \"bye\"`
+  speech_inside  | `say \"hi\" } // \"{`
+  speech_folder  | `\"id1\" in c:\`
+  two_lines      | "one\nc:\\"
+}
+
+table Gap | spelling: Str {
+  nothing | ""
+  space   | " "
+  newline | "\n"
+  windows | "\r\n"
+  comment | " // the \"id1\" set\n"
+}
+
+type Part = key(Value) | block | quoted_block
+
+test "an entity reads as it was written, however its parts are spread over lines" (
+  parts: List<(Part, Gap)>,
+) {
+  var text = "", properties = List<Property>()
+  for (part, gap) in parts {
+    match part {
+      :key(value) => {
+        text.add("\"_key\" \"{value.spelling}\"")
+        properties.push(Property { key: "_key".bytes, value: value.spelling.bytes })
+      }
+      :block => text.add("\{ {top} stone }")
+      :quoted_block => text.add("\{ {top} \"old stone\" }")
+    }
+
+    text.add(gap.spelling)
+  }
+
+  text.add("}")
+  var reader = Reader { text: text.bytes }
+  entity = reader.entity(0)
+  expect entity.properties == properties and entity.blocks.size == parts.size - properties.size
+}
