@@ -4,8 +4,8 @@
 - **What is an entity that has two `classname` keys?** Tools differ on which one counts. So it's
   part of the world only if each of them is `worldspawn` or `func_group`.
 - **May cleaning join two lines if that changes how a quote is read?** Take `"wad" "c:\quake\" {`,
-  a block of several lines that goes, and then `} "key" "value"`. The cleaned level has both keys on
-  one line, where `\"` no longer ends the value, so it can't be checked again. Keeping a line break
+  a block of several lines that goes, and then `} // 5" wide`. On the cleaned level's one line, the
+  comment's quote looks like the value's end, so it can't be checked again. Keeping a line break
   would bend rule 6, so for now rule 6 wins. It can't happen if each block and face starts its line.
 
 ## Rules that must always hold
@@ -29,6 +29,8 @@
 ## Other rules
 - An entry is in Quake's text `.map` format, which includes the Valve 220 and Quake II forms of a
   face.
+- In a value, `\"` is a quote, unless it's the last one on its line or the next one opens a word.
+  Then the value ends with the backslash, as `"c:\quake\"` does.
 - A coordinate is a whole number that fits in 64 bits, and may be written as `64.000`. An entry
   with any other, or with Quake III's patches or `brushDef`, isn't checked.
 - An entry that isn't checked gets a report that says why, and its old cleaned level is removed. The

@@ -193,17 +193,24 @@ fn Reader.quoted(edit self, if_missing: Mistake) -> List<u8> {
   copy rest[..size]
 }
 
-// A backslash escapes a quote, unless that's the last one on its line, as in "c:\quake\".
+// A backslash escapes a quote only if the line's next quote may be the same value's. Otherwise it's
+// the value's last character, as in "c:\quake\".
 fn closing_quote(text: [u8]) -> Size? {
   var at = try text.find('"')
   while text[..at].ends_with("\\") {
-    rest = text[at + 1..]
-    gap = rest.find_where(byte => byte is '"' | '\n') else break
-    if rest[gap] == '\n' { break }
-    at += 1 + gap
+    gap = text[at + 1..].find_where(byte => byte is '"' | '\n') else break
+    next = at + 1 + gap
+    if text[next] == '\n' or is_opening_quote(text, next) { break }
+    at = next
   }
 
   at
+}
+
+// A quote that runs straight into a word can't close a value, so unless it's escaped it opens one.
+fn is_opening_quote(text: [u8], at: Size) -> Bool {
+  after = text.get(at + 1) else return false
+  not text[..at].ends_with("\\") and after != '"' and not ends_number(after)
 }
 
 // Skips spaces and comments, and returns the byte that's next.
