@@ -113,8 +113,9 @@ fn check_entry(job: Job, style: Style) -> Outcome {
 
   claim if succeeds and result is not :failed {
     any entry.check(_) returned checked {
-      any report.report_on(described, _) returned found {
+      any report.report_on(described, used) returned found {
         identical(described, checked)
+          and used == style
           and (any io.save(path, bytes, _) returned _ {
             identical(path, job.cleaned) and bytes == checked.cleaned()
           })
@@ -157,6 +158,7 @@ fn complain(message: Str) -> Outcome {
 
 fn run(options: Options) -> u8 {
   claim clash_among.calls.size <= 1  // So it sees all of the entries that get checked, together.
+  claim before check_entry(_, style) { style.grid == options.grid }
 
   out = options.out.path()
   jobs = options.entries.map(file => job_for(file, out))
