@@ -7,6 +7,16 @@
   a block of several lines that goes, and then `} // 5" wide`. On the cleaned level's one line, the
   comment's quote looks like the value's end, so it can't be checked again. Keeping a line break
   would bend rule 6, so for now rule 6 wins. It can't happen if each block and face starts its line.
+- **May an entry be read through a link that's in the output folder?** With `entries` linked to
+  another disk, `entries/a.map --out .` says "access is denied", though `--out results` works. To
+  allow it, package.stet would have to let the program read any file, so for now it's refused.
+- **Does a lone carriage return end a line?** For now it's only a space. So in a file with old Mac
+  line endings, the first comment runs to the end. That's usually refused, but if the comment is
+  between two entities, the later ones go unchecked with no warning.
+- **Are Quake II flags of `0 0 0` the same as none?** For now they are, so either block can stand in
+  for the other. But a compiler may give a face that has no flags those of its texture.
+- **May a useless face go if it's the block's only one of its material?** For now it does. But a
+  compiler may decide from that one face that the whole block is `*water`.
 
 ## Rules that must always hold
 1. Every corner that's reported lies on or inside all of its block's planes, in exact fractions.
