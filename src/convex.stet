@@ -88,7 +88,6 @@ pub proof fn needed_plane_is_shared(
 
   face = planes[at].ideal()
   middle = inside.blend(face.dot(outside), outside, -face.dot(inside))
-  prove middle.w > 0
   prove face.dot(middle) == 0
 
   prove every i, plane in planes {

@@ -38,7 +38,7 @@ def tower(sides, is_pointed):
 
 
 def seconds_used():
-    """Counts the processor's time and not the clock's, so a busy machine makes little difference."""
+    """Counts the processor's time, which a busy machine changes less than the clock's."""
     usage = resource.getrusage(resource.RUSAGE_CHILDREN)
     return usage.ru_utime + usage.ru_stime
 
@@ -63,6 +63,6 @@ for name, faces in blocks.items():
     orders = {"as built": faces, "backward": faces[::-1], "west to east": sorted(faces)}
     for order, ordered in orders.items():
         taken = seconds_for(ordered)
-        assert taken < 3 * shuffled, f"{name}, {order}: {taken:.1f} s, but {shuffled:.1f} s shuffled"
+        assert taken < 3 * shuffled, f"{name}, {order}: {taken:.1f} s, shuffled {shuffled:.1f} s"
 
 seconds_for(ball(32, 32))

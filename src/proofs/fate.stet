@@ -100,7 +100,6 @@ proof fn twin_buries_alike(inner: Shape, outer: Shape, twin: Shape) {
   claim if are_one_stuff(inner, outer) { are_one_stuff(inner, twin) }
 
   twins.twins_have_one_look(twin, outer)
-  shape.needed_planes_bound_it(twin)
   prove not solid.has_open_end(level.planes_of(twin.block.faces))
 }
 

@@ -17,11 +17,6 @@ spec fn gcd_parts(a: Int, b: Int) -> Parts {
   }
 }
 
-proof fn multiple_leaves_nothing(times: Int, factor: Int) {
-  require factor > 0
-  claim (times * factor) % factor == 0
-}
-
 proof fn multiple_is_no_smaller(n: Int, times: Int, factor: Int) {
   require n > 0, factor > 0, n == times * factor
   claim factor <= n
@@ -35,7 +30,6 @@ proof fn small_gcd_is_euclids(a: Int, b: Int) {
   if a != 0 or b != 0 {
     (own, euclids, parts, weights) = (a.gcd(b), gcd_of(a, b), gcd_parts(a, b), gcd_weights(a, b))
     multiple_is_no_smaller(euclids, a / own * weights.first + b / own * weights.second, own)
-    multiple_leaves_nothing(parts.first, euclids)
     prove own % euclids == 0
   }
 }
