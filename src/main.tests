@@ -1,7 +1,7 @@
 // These tests run the real main on a simulated machine.
 import file_details
 import server/scenarios { CommandResult, check_concurrent, read_file, run_command, write_file }
-import ./samples { braced, class_text, cube_lines, entity_text, key_line }
+import ./samples { box_lines, braced, class_text, cube_lines, entity_text, key_line }
 
 fn sound() -> Text { entity_text([cube_lines(0, 8)]) }
 
@@ -120,6 +120,51 @@ test "a layer that's omitted from export keeps all entities separate" with scena
       [class_text("worldspawn", []), group(2, [crate()]), omitted, group(3, [crate()])],
       "kept 3 of 3 blocks; found 2 buried blocks",
     )
+  })
+}
+
+fn far_crate() -> List<Text> { box_lines([128, 0, 0], [192, 64, 64], "crate") }
+
+fn doubled_door() -> Text { class_text("func_door", [far_crate(), far_crate()]) }
+
+fn commented() -> Text {
+  "{class_text("worldspawn", [crate()])}// entity 1\n{doubled_door()}"
+}
+
+fn with_mac_endings(text: Str) -> Text { text.replace("\n", "\r") }
+
+test "an entry isn't checked if a comment goes on after a carriage return" with scenarios {
+  mac_block = with_mac_endings("// brush 1\n{braced(far_crate())}")
+  (text, line) = each(
+    (with_mac_endings(commented()), 1),
+    (with_mac_endings("// Game: Quake\n{commented()}"), 1),
+    (braced([key_line("classname", "worldspawn"), braced(crate()), mac_block, "\n"]), 11),
+  )
+  with_tool(() => {
+    write_file("mac.map", sound())
+    write_file("unix.map", commented())
+    _ = run_command("mac.map --out out")
+    write_file("mac.map", text)
+    reason = "mac.map: line {line}: a comment goes on after a carriage return, "
+      + "so save the file with other line endings\n"
+    expect run_command("mac.map unix.map --out out") == CommandResult {
+      exit_code: 2,
+      stdout: "unix.map: kept 2 of 3 blocks; found 1 duplicate block\n",
+      stderr: "brushcheck: {reason}",
+    }
+
+    expect read_file("out/mac.report.txt") == "not checked: {reason}"
+    expect read_file("out/mac.clean.map") is none
+  })
+}
+
+test "a carriage return that hides nothing is only a space" with scenarios {
+  keys = key_line("classname", "worldspawn") + key_line("message", "in // out\nand back")
+  plain = with_mac_endings("{entity_text([crate()], keys)}{doubled_door()}// the end\n \n")
+  with_tool(() => {
+    for text in [commented().replace("\n", "\r\r\n"), plain] {
+      expect_summary([text], "kept 2 of 3 blocks; found 1 duplicate block")
+    }
   })
 }
 
