@@ -213,8 +213,21 @@ fn is_opening_quote(text: [u8], at: Size) -> Bool {
   not text[..at].ends_with("\\") and after != '"' and not ends_number(after)
 }
 
+// True if this byte is blank or in a comment, whether or not a carriage return ends a comment.
+spec fn is_safe_to_skip(text: [u8], at: Int) -> Bool {
+  0 <= at < text.size
+    and (text[at] <= ' ' or any start in 0..min(at + 1, text.size - 1) {
+      text[start] == '/'
+        and text[start + 1] == '/'
+        and every between in start..at { text[between] is not '\r' | '\n' }
+    })
+}
+
 // Skips spaces and comments, and returns the byte that's next.
 fn Reader.next_byte(edit self) -> u8? {
+  // No comment hides text that follows a carriage return.
+  claim every at in old @at..@at { is_safe_to_skip(@text, at) }
+
   loop {
     byte = try @text.get(@at)
     if @text[@at..].starts_with("//") {

@@ -153,3 +153,69 @@ test "an entity reads as it was written, however its parts are spread over lines
   entity = reader.entity(0)
   expect entity.properties == properties and entity.blocks.size == parts.size - properties.size
 }
+
+// An entity of one block, cut up so that its parts need nothing between them.
+const entity_parts: List<Text> = [
+  "\{",
+  `"message"`,
+  "\"in // out\rand back\"",
+  "\{",
+  "(",
+  "0 0 16",
+  ") ( 0 1 16 ) ( 1 0 16 ) stone [",
+  "1 0 0 0",
+  "] [ 0 1 0 0 ] 0 1 1",
+  "}",
+  "}",
+]
+
+table Filler      | spelling: Str {
+  space           | " "
+  tab             | "\t"
+  carriage_return | "\r"
+  line_feed       | "\n"
+  slashes         | "//"
+  word            | "\{"
+}
+
+// It's in doubt once a comment has met a carriage return, which may or may not have ended it.
+type Place = outside | in_comment | in_doubt
+
+// Spaces and comments, and the line of the first comment that has text in doubt.
+type Filling { text: Text = "", place: Place = :outside, doubtful_line: Int? = none }
+
+fn Filling.add(edit self, filler: Filler) {
+  if filler is :word and @place is :outside { return }
+  match (filler, @place) {
+    (:line_feed, _) => @place = :outside
+    (:slashes, :outside) => @place = :in_comment
+    (:carriage_return, :in_comment) => @place = :in_doubt
+    (:slashes | :word, :in_doubt) => @meet_text()
+    else => {}
+  }
+
+  @text.add(filler.spelling)
+}
+
+fn Filling.meet_text(edit self) { @doubtful_line = @doubtful_line else (1 + @text.count("\n")) }
+
+test "a level is read in full or refused, wherever its comments and carriage returns are" (
+  fillers: List<Filler>,
+) {
+  parts = entity_parts + entity_parts
+  for at in 0..=parts.size {
+    var filling = Filling {}
+    for filler in fillers { filling.add(filler) }
+    if at < parts.size and filling.place is :in_comment { filling.add(:line_feed) }
+    if at < parts.size and filling.place is :in_doubt { filling.meet_text() }
+
+    text = parts[..at].join("\r") + filling.text + parts[at..].join("\r")
+    if filling.doubtful_line is some(line) {
+      expect parse(text) fails Unreadable(found)
+        and found.line == line
+        and found.mistake.message.contains("carriage return")
+    } else {
+      expect parse(text).map(block => (block.entity, block.faces.size)) == [(0, 1), (1, 1)]
+    }
+  }
+}
