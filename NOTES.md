@@ -10,9 +10,6 @@
 - **May an entry be read through a link that's in the output folder?** With `entries` linked to
   another disk, `entries/a.map --out .` says "access is denied", though `--out results` works. To
   allow it, package.stet would have to let the program read any file, so for now it's refused.
-- **Does a lone carriage return end a line?** For now it's only a space. So in a file with old Mac
-  line endings, the first comment runs to the end. That's usually refused, but if the comment is
-  between two entities, the later ones go unchecked with no warning.
 - **Are Quake II flags of `0 0 0` the same as none?** For now they are, so either block can stand in
   for the other. But a compiler may give a face that has no flags those of its texture.
 - **May a useless face go if it's the block's only one of its material?** For now it does. But a
@@ -35,10 +32,16 @@
 5. No off-grid corner of the cleaned level is left out of the report.
 6. My entry is never overwritten, and the cleaned level is my entry byte for byte, apart from the
    blocks and faces that the report says were removed.
+7. No comment hides text that follows a carriage return in an entry that gets checked.
 
 ## Other rules
 - An entry is in Quake's text `.map` format, which includes the Valve 220 and Quake II forms of a
   face.
+- Only a line feed ends a line. Outside a comment or a value, a carriage return is white space, and
+  so is every other byte below a space.
+- An entry isn't checked if a comment holds a carriage return, and anything but white space follows
+  it before the next line feed or the end of the file. The reason gives the comment's line, and says
+  to save the file with other line endings. A `//` in a quoted value starts no comment.
 - In a value, `\"` is a quote, unless it's the last one on its line or the next one opens a word.
   Then the value ends with the backslash, as `"c:\quake\"` does.
 - A coordinate is a whole number that fits in 64 bits, and may be written as `64.000`. An entry

@@ -54,6 +54,7 @@ pub table Mistake | message: Str {
   too_large       | "a coordinate doesn't fit in 64 bits"
   no_material     | "expected a material after the three points"
   bad_alignment   | "expected only numbers after the material"
+  hidden_text     | "a comment goes on after a carriage return, so save the file with other line endings"
 }
 
 pub data Unreadable { line: Int, mistake: Mistake }
@@ -231,7 +232,7 @@ fn Reader.next_byte(edit self) -> u8? {
   loop {
     byte = try @text.get(@at)
     if @text[@at..].starts_with("//") {
-      @at += @text[@at..].find_or_end('\n')
+      @skip_comment()
     } else if is_blank(byte) {
       if byte == '\n' { @line += 1 }
       @at += 1
@@ -239,6 +240,15 @@ fn Reader.next_byte(edit self) -> u8? {
       return byte
     }
   }
+}
+
+// The file can't settle whether a carriage return ends a comment, so only blanks may follow one.
+fn Reader.skip_comment(edit self) {
+  rest = @text[@at..]
+  comment = rest[..rest.find_or_end('\n')]
+  in_doubt = comment[comment.find_or_end('\r')..]
+  if not in_doubt.all(is_blank) { fail @error(:hidden_text) }
+  @at += comment.size
 }
 
 fn Reader.eat(edit self, byte: u8) -> Bool {
