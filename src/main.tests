@@ -168,6 +168,47 @@ test "a carriage return that hides nothing is only a space" with scenarios {
   })
 }
 
+// A box's faces, each with this text after its material in place of the usual alignment.
+fn water(low: [Int; 3], high: [Int; 3], rest: Str) -> List<Text> {
+  box_lines(low, high, "e1u1/water4").map(line => line.replace(" 0 0 0 1 1\n", " {rest}\n"))
+}
+
+test "a block with flags of zero doesn't go in favor of one with none" with scenarios {
+  blocks = ["0 0 0 1 1", "0 0 0 1 1 0 0 0"].map(rest => water([0; 3], [64; 3], rest))
+  text = class_text("worldspawn", blocks)
+  with_tool(() => {
+    expect_summary([text], "kept 2 of 2 blocks; found 2 buried blocks")
+    expect read_file("out/entry.clean.map") == text
+    remark = "(line 3): kept, since they aren't all of one material\n"
+    expect read_file("out/entry.report.txt")?.ends_with(remark) == true
+  })
+}
+
+test "a buried block stays if only it has flags, in the Valve 220 form too" with scenarios {
+  axes = "[ 1 0 0 0 ] [ 0 -1 0 0 ] 0 1 1"
+  kept = [water([0; 3], [64; 3], axes), water([8, 8, 8], [24, 32, 32], "{axes} 0 0 0")]
+  text = class_text("worldspawn", kept + [water([40, 8, 8], [56, 32, 32], axes)])
+  with_tool(() => {
+    expect_summary([text], "kept 2 of 3 blocks; found 2 buried blocks")
+    expect read_file("out/entry.clean.map") == class_text("worldspawn", kept)
+  })
+}
+
+test "between faces that both have flags, zeros at the end don't count" with scenarios {
+  blocks = [
+    water([0; 3], [64; 3], "0 0 0 1 1 0 0 0"),
+    water([0; 3], [64; 3], "0 0 0 1 1 0"),
+    water([128, 0, 0], [192, 64, 64], "0 0 0 1 1 1 0 0"),
+    water([136, 8, 8], [152, 32, 32], "0 0 0 1 1 1"),
+  ]
+  with_tool(() => {
+    expect_summary(
+      [class_text("worldspawn", blocks)],
+      "kept 2 of 4 blocks; found 1 duplicate block, 1 buried block",
+    )
+  })
+}
+
 test "the options reach the report" with scenarios {
   with_tool(() => {
     expect run_command("sound.map -o out --grid 16 --corners").exit_code == 1
