@@ -124,3 +124,45 @@ test "the game gets each block of the world, and of every other entity, just onc
     (block.entity, "{cleaned[block.span.start..block.span.end]}\n")
   }) == expected
 }
+
+// A compiler may give a face that has no flags those of its texture.
+table Flags    | spelling: Str | in_game: Str {
+  absent       | ""            | "the texture's"
+  zero         | "0"           | "0 0 0"
+  zero_in_full | "0 0 0"       | "0 0 0"
+  signed_zero  | "-0 0.0"      | "0 0 0"
+  one          | "1"           | "1 0 0"
+  one_in_full  | "1 0 0"       | "1 0 0"
+  later_one    | "0 1"         | "0 1 0"
+}
+
+type Side = Int where 0 <= it < 6
+data Coat { flags: Flags, odd_face: (Side, Flags)?, is_valve: Bool }
+
+fn Coat.flags_at(self, side: Int) -> Flags {
+  if @odd_face is some((odd_side, flags)) and odd_side == side { flags } else { @flags }
+}
+
+fn Coat.in_game(self) -> List<Text> { List.filled_by(6, side => copy @flags_at(side).in_game) }
+
+fn Coat.lines(self, width: Int) -> List<Text> {
+  alignment = if @is_valve { "[ 1 0 0 0 ] [ 0 1 0 0 ] 0 1 1" } else { "0 0 0 1 1" }
+  lines = cube_lines(0, width)
+  List.filled_by(6, side => {
+    lines[side].replace(" 0 0 0 1 1\n", " {alignment} {@flags_at(side).spelling}\n")
+  })
+}
+
+test "a block stands in for another just when the game is sure to give them the same flags" (
+  first: Coat,
+  second: Coat,
+) {
+  are_alike = first.in_game() == second.in_game()
+  are_all_one = Set.of(first.in_game() + second.in_game()).size == 1
+  for width in [2, 4, 8] {
+    blocks = [first.lines(4), second.lines(width)]
+    one_goes = if width == 4 { are_alike } else { are_all_one }
+    stays = if not one_goes { [true, true] } else { [width <= 4, width > 4] }
+    expect check(entity_text(blocks)).fates.map(fate => fate.stays()) == stays
+  }
+}
