@@ -10,8 +10,6 @@
 - **May an entry be read through a link that's in the output folder?** With `entries` linked to
   another disk, `entries/a.map --out .` says "access is denied", though `--out results` works. To
   allow it, package.stet would have to let the program read any file, so for now it's refused.
-- **Are Quake II flags of `0 0 0` the same as none?** For now they are, so either block can stand in
-  for the other. But a compiler may give a face that has no flags those of its texture.
 - **May a useless face go if it's the block's only one of its material?** For now it does. But a
   compiler may decide from that one face that the whole block is `*water`.
 
@@ -33,6 +31,7 @@
 6. My entry is never overwritten, and the cleaned level is my entry byte for byte, apart from the
    blocks and faces that the report says were removed.
 7. No comment hides text that follows a carriage return in an entry that gets checked.
+8. No block is removed in favor of one that has flags where it has none, or the other way round.
 
 ## Other rules
 - An entry is in Quake's text `.map` format, which includes the Valve 220 and Quake II forms of a
@@ -56,6 +55,9 @@
 - Entities, and the blocks in each, are numbered from 0. Line numbers are the entry's own.
 - A material is a texture's name, in either case, and any Quake II flags. Alignment doesn't count,
   and nor does a useless face's material.
+- A face with no flags and a face with flags, even all zeros, are of different materials, in the
+  Valve 220 form too. Between faces that both have flags, zeros left off the end don't count, so `0`
+  is `0 0 0`, and `1` is `1 0 0`.
 - Identical blocks are compared face by face, and the first in the file is kept.
 - That one is kept even if it's buried in a third block, so a second cleaning removes it.
 - A buried block is removed only if it's inside a closed block of the same entity, counting the

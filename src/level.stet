@@ -12,8 +12,9 @@ import ./space { Plane, plane_through }
 // Where something is written in the file. `line` is the one that it starts on.
 pub data Span { start: Size, end: Size, line: Int } where start <= end
 
-// A texture's name in lower case, and Quake II's flags, which can make it water or a ladder.
-pub data Material { name: List<u8>, flags: List<Text> = [] }
+// A texture's name in lower case, and Quake II's flags, which can make it water or a ladder. Having
+// no flags isn't the same as having zeros, since a compiler may then use the texture's own.
+pub data Material { name: List<u8>, flags: List<Text>? = none }
 
 pub type Face { pub readonly plane: Plane, pub material: Material, pub span: Span }
   // So `==` tells whether two faces have one plane, whichever points they were written with.
@@ -140,10 +141,14 @@ fn Reader.face(edit self) -> Face {
     end = @at
   }
 
-  var flags = numbers.split_off(min(alignment_size, numbers.size))
-  while flags.last() == 0.0 { _ = flags.pop() }  // Editors may leave out flags that are 0.
-  material = Material { name, flags: flags.map(flag => "{flag}") }
-  Face(plane, material, Span { start, end, line })
+  flags = flags_of(numbers.split_off(min(alignment_size, numbers.size)))
+  Face(plane, Material { name, flags }, Span { start, end, line })
+}
+
+fn flags_of(take numbers: List<F64>) -> List<Text>? {
+  if numbers.is_empty() { return none }
+  while numbers.last() == 0.0 { _ = numbers.pop() }  // Editors may leave zeros off the end.
+  numbers.map(flag => "{flag}")
 }
 
 fn Reader.point(edit self) -> [Int; 3] {

@@ -53,7 +53,7 @@ test "a material doesn't depend on case, alignment or the face's format" {
   rest = each(
     "stone",
     "STONE 8 -8 90 0.5 1e-05",
-    "\"stone\" 0 0 0 1 1 0 0 0",
+    "\"stone\" 0 0 0 1 1",
     "stone [ 1 0 0 3 ] [0 -1 0 4] 0 1 1",
   )
   expect read_face("{top} {rest}").material == Material { name: "stone".bytes }
@@ -62,6 +62,11 @@ test "a material doesn't depend on case, alignment or the face's format" {
 test "flags are part of a material" {
   rest = each("0 0 0 1 1 32 8 0", "[ 1 0 0 0 ] [ 0 1 0 0 ] 0 1 1 32 8 0")
   expect read_face("{top} e1u1/water {rest}").material.flags == ["32", "8"]
+}
+
+test "flags of zero are still flags" {
+  rest = each("\"stone\" 0 0 0 1 1 0 0 0", "stone [ 1 0 0 0 ] [ 0 1 0 0 ] 0 1 1 0")
+  expect read_face("{top} {rest}").material == Material { name: "stone".bytes, flags: some([]) }
 }
 
 test "a material's name may have a brace, or bytes that aren't UTF-8" {
