@@ -1,17 +1,7 @@
 # Notes
 
 ## Open questions
-- **What is an entity that has two `classname` keys?** Tools differ on which one counts. So it's
-  part of the world only if each of them is `worldspawn` or `func_group`.
-- **May cleaning join two lines if that changes how a quote is read?** Take `"wad" "c:\quake\" {`,
-  a block of several lines that goes, and then `} // 5" wide`. On the cleaned level's one line, the
-  comment's quote looks like the value's end, so it can't be checked again. Keeping a line break
-  would bend rule 6, so for now rule 6 wins. It can't happen if each block and face starts its line.
-- **May an entry be read through a link that's in the output folder?** With `entries` linked to
-  another disk, `entries/a.map --out .` says "access is denied", though `--out results` works. To
-  allow it, package.stet would have to let the program read any file, so for now it's refused.
-- **May a useless face go if it's the block's only one of its material?** For now it does. But a
-  compiler may decide from that one face that the whole block is `*water`.
+None.
 
 ## Rules that must always hold
 1. Every corner that's reported lies on or inside all of its block's planes, in exact fractions.
@@ -42,7 +32,8 @@
   it before the next line feed or the end of the file. The reason gives the comment's line, and says
   to save the file with other line endings. A `//` in a quoted value starts no comment.
 - In a value, `\"` is a quote, unless it's the last one on its line or the next one opens a word.
-  Then the value ends with the backslash, as `"c:\quake\"` does.
+  Then the value ends with the backslash, as `"c:\quake\"` does. With old Mac line endings the whole
+  file is one line, so such a value can run on to a stray quote and take in the blocks between.
 - A coordinate is a whole number that fits in 64 bits, and may be written as `64.000`. An entry
   with any other, or with Quake III's patches or `brushDef`, isn't checked.
 - An entry that isn't checked gets a report that says why, and its old cleaned level is removed. The
@@ -51,6 +42,9 @@
   the folder, both are left alone, and the reason is only printed.
 - Nothing is checked if two entries have the same name, apart from case, or if a result would be
   written over an entry, or if the disk fails while that's being looked for.
+- An entry that's reached through a link inside the output folder is denied, as `entries/a.map` is
+  with `--out .` if `entries` links elsewhere. The way round is another output folder. The program
+  gets no wider access.
 - Runs that share an output folder take turns.
 - Entities, and the blocks in each, are numbered from 0. Line numbers are the entry's own.
 - A material is a texture's name, in either case, and any Quake II flags. Alignment doesn't count,
@@ -68,13 +62,19 @@
   but it can be a duplicate or have useless faces.
 - An entity's keys may come before, among or after its blocks. Keys and values are matched exactly,
   so `FUNC_GROUP` isn't a group.
+- An entity with several `classname` keys is the world's only if each is `worldspawn` or
+  `func_group`.
 - No block moves to another entity, and the report gives each block its own entity's number. Where
   the world and its groups count as one, "that's in another entity" is never the reason between two
   of their blocks.
 - A flat block counts as empty. A block with no faces is open-ended, since nothing bounds it.
 - A face whose points are in a line is useless. Of faces with the same plane, the first is kept.
+- A useless face goes even if it's its block's only one of that material. The report names the
+  material, by its texture, so that the author can look.
 - Useless faces and off-grid corners are reported only for blocks that stay.
 - An entity that loses all of its blocks stays, even a group, and the report says so.
 - A removed face or block that has its lines to itself takes them along, and any comment that ends
   the last one.
+- Cleaning may join two lines. Where a value that ends in a backslash then shares its line with a
+  stray quote, the cleaned level can't be checked again. No line break is added for that.
 - `--corners` lists a face's corners clockwise, as seen from outside.

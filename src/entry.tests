@@ -28,6 +28,14 @@ test "a level can be checked again if cleaning joins a folder's line to another 
   expect check(cleaned).cleaned() == cleaned
 }
 
+test "no line break is added, even if the joined line has a stray quote and can't be read" {
+  (wad, comment) = (`"wad" "c:\quake\"`, `// 5" wide`)
+  text = "\{\n{wad} {braced(cube_lines(8, 0)).trim()} {comment}\n}\n"
+  cleaned = check(text).cleaned()
+  expect cleaned == "\{\n{wad}  {comment}\n}\n".bytes
+  expect check(cleaned) fails level.Unreadable { line: 2, mistake: :in_entity }
+}
+
 type Spot = Int where 0 <= it <= 3
 data Sketch { low: Spot, high: Spot, lids: Spot, is_open: Bool, is_wood: Bool }
 

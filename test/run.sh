@@ -66,3 +66,12 @@ mkdir hidden
 ln -s ../mine.map hidden/yard.report.txt
 expect_exit 2 "$yard" hidden/yard.report.txt --out hidden
 cmp hidden/yard.report.txt "$yard"
+
+# An entry that's reached through a link inside the output folder is denied. Another folder works.
+mkdir contest elsewhere
+cp "$yard" elsewhere/a.map
+ln -s ../elsewhere contest/entries
+cd contest
+expect_exit 2 entries/a.map --out .
+grep -q 'access is denied' stderr
+expect_exit 1 entries/a.map --out results
