@@ -22,6 +22,9 @@ None.
    blocks and faces that the report says were removed.
 7. No comment hides text that follows a carriage return in an entry that gets checked.
 8. No block is removed in favor of one that has flags where it has none, or the other way round.
+9. Every listed crack is real, and no point that makes one is left out of the report, judged in
+   exact fractions however large the coordinates.
+10. Asking for cracks changes no cleaned level, and no block's section of a report.
 
 ## Other rules
 - An entry is in Quake's text `.map` format, which includes the Valve 220 and Quake II forms of a
@@ -78,3 +81,26 @@ None.
 - Cleaning may join two lines. Where a value that ends in a backslash then shares its line with a
   stray quote, the cleaned level can't be checked again. No line break is added for that.
 - `--corners` lists a face's corners clockwise, as seen from outside.
+
+### Cracks
+- The WIDTH of `--cracks` is digits, with perhaps a point and one to three more digits, from 0.001
+  to 16. So `016.0` will do, but `.5`, `1.`, `+1` and `0.5000` are a wrong command line.
+- Closed blocks that stay take part, in any entity, unless they're see-through. Other blocks neither
+  have, cause nor hide a crack.
+- A block is see-through if each needed face's texture, after any last `/` and in either case,
+  starts with `*` or `{`, or is `clip`, `trigger`, `hint` or `skip`. They needn't all be the same.
+- A block's off-grid corner is hidden, and makes no crack, if it's strictly inside a block of the
+  same entity. Entities count as they do for duplicates.
+- Any other makes a gap if it's outside another block, in any entity, by WIDTH or less. That's the
+  straight distance to the solid's nearest point. It does so even if it touches a third block.
+- It makes a seam if it's on another block's surface, isn't one of that block's corners, and would
+  be outside that block if snapped to the grid. Snapping takes each coordinate to the nearest
+  multiple of the grid, and a tie goes to the greater, so -1/2 goes to 0.
+- Each point is one crack at most: its narrowest gap, or else a seam. Its line names the first block
+  in the file whose corner there isn't hidden, and on a tie the first other block.
+- Gaps are listed first, widest first by exact width, and then seams. Ties, and seams, go by the
+  corner's x, then y, then z, least first.
+- A gap's width is rounded up to three decimals. After `near` comes the corner snapped to a grid of
+  1, whatever `--grid` is.
+- The summary counts cracks last, and leaves out a count of none. The report has its `crack width:`
+  line even then.
