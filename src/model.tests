@@ -82,3 +82,53 @@ pub fn bound_through(points: [[Int; 3]; 3]) -> Bound {
     d: determinant(q, u, v),
   }
 }
+
+pub data Fraction { top: Int, bottom: Int }
+
+pub fn Fraction.is_below(self, other: Fraction) -> Bool {
+  i128(@top) * other.bottom < i128(other.top) * @bottom
+}
+
+pub fn is_inside(bounds: [Bound], point: Corner) -> Bool {
+  bounds.all(bound => bound.excess(point) <= 0)
+}
+
+fn squared_length(from: Corner, to: Corner) -> Fraction {
+  over = from.over / from.over.gcd(to.over) * to.over
+  steps = [(from.x, to.x), (from.y, to.y), (from.z, to.z)].map(((start, end)) => {
+    end * (over / to.over) - start * (over / from.over)
+  })
+
+  Fraction { top: steps.sum(step => step * step), bottom: over * over }
+}
+
+fn foot_on_plane(point: Corner, p: Bound) -> Corner {
+  (size, excess) = (p.a * p.a + p.b * p.b + p.c * p.c, p.excess(point))
+  Corner {
+    x: point.x * size - p.a * excess,
+    y: point.y * size - p.b * excess,
+    z: point.z * size - p.c * excess,
+    over: point.over * size,
+  }
+}
+
+// Where two planes' line meets the plane through the point that's square to it.
+fn foot_on_line(point: Corner, p: Bound, q: Bound) -> Corner? {
+  (a, b, c) = (p.b * q.c - p.c * q.b, p.c * q.a - p.a * q.c, p.a * q.b - p.b * q.a)
+  d = a * point.x + b * point.y + c * point.z
+  intersection(p, q, Bound { a: a * point.over, b: b * point.over, c: c * point.over, d })
+}
+
+// Tries the point itself, every corner, and the point's foot on every plane and every line.
+pub fn squared_distance(bounds: [Bound], point: Corner) -> Fraction {
+  var places = corners(bounds).keys() + [point]
+  for i, p in bounds {
+    if p.is_plane() { places.push(foot_on_plane(point, p)) }
+    places.append(bounds[..i].filter_map(q => foot_on_line(point, p, q)))
+  }
+
+  places.retain(place => is_inside(bounds, place))
+  var lengths = places.map(place => squared_length(point, place))
+  lengths.sort_with((a, b) => a.is_below(b))
+  lengths[0]
+}

@@ -94,7 +94,7 @@ fn outward_axis(plane: Plane) -> Vector? {
 }
 
 // Returns a plane that cuts `wall` just as `plane` does, but is parallel to `axis`.
-fn trace_on(wall: Plane, axis: Vector, plane: Plane) -> Plane {
+pub fn trace_on(wall: Plane, axis: Vector, plane: Plane) -> Plane {
   claim result.ideal() == ideal_trace(wall, axis, plane)
 
   wall.blend(plane.dot(axis).negated(), plane, wall.dot(axis))

@@ -107,6 +107,9 @@ pub fn Vector.flipped(self) -> Vector {
   Vector { x: @x.negated(), y: @y.negated(), z: @z.negated(), w: @w.negated() }
 }
 
+// Returns the direction in which a plane faces, or in which a point lies from the origin.
+pub fn Vector.direction(self) -> Vector { Vector { ..self, w: Whole(0) } }
+
 pub fn Vector.is_zero(self) -> Bool {
   claim result == @ideal().is_zero()
 
