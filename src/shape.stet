@@ -102,3 +102,22 @@ fn is_on_grid(point: Point, grid: Grid) -> Bool {
   step = point.w.times(Whole(grid))
   point.x.is_multiple_of(step) and point.y.is_multiple_of(step) and point.z.is_multiple_of(step)
 }
+
+// Takes each coordinate to the nearest multiple of the grid. A tie goes to the greater.
+pub fn snapped(point: Point, grid: Grid) -> Point {
+  require point.w.sign() > 0
+
+  Point {
+    x: nearest_multiple(point.x, point.w, grid),
+    y: nearest_multiple(point.y, point.w, grid),
+    z: nearest_multiple(point.z, point.w, grid),
+    w: Whole(1),
+  }
+}
+
+fn nearest_multiple(top: Whole, bottom: Whole, grid: Grid) -> Whole {
+  require bottom.sign() > 0
+
+  step = bottom.times(Whole(grid))
+  top.plus(top).plus(step).floor_div(step.plus(step)).times(Whole(grid))
+}

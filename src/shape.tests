@@ -87,3 +87,11 @@ test "a corner between grid points is listed" {
   expect off_grid(cube(-8, 8), each(3, 16)).size == 8
   expect off_grid(cube(-8, 8) + [Vector(-1, -1, -2, -31)], 1) == ["(-8, -8, -15/2)"]
 }
+
+test "a point snaps to the nearest grid point, and on a tie to the greater" {
+  expect snapped(Vector(64, -64, 8, 3), 1) == Vector(21, -21, 3, 1)
+  expect snapped(Vector(1, -1, -3, 2), 1) == Vector(1, 0, -1, 1)
+  expect snapped(Vector(4, -4, -5, 1), 8) == Vector(8, 0, -8, 1)
+  largest = Int.max_value()
+  expect snapped(Vector(largest, -largest, largest - 1, 2), largest) == Vector(largest, 0, 0, 1)
+}
