@@ -217,3 +217,18 @@ fn BoxTree.collect_around(self, inner: Bounds, edit items: List<Size>) {
     }
   }
 }
+
+// Returns the items whose boxes may come within `reach` of the point on every axis.
+pub fn BoxTree.near(self, point: Point, reach: Int) -> List<Size> {
+  require point.w.sign() > 0
+
+  Point { x, y, z, w } = point
+  cell = [x.floor_div(w), y.floor_div(w), z.floor_div(w)]
+
+  // A box overlaps another just when it's around that one turned inside out.
+  @around(Bounds { low: shifted(cell, Whole(reach)), high: shifted(cell, Whole(-reach)) })
+}
+
+fn shifted(cell: [Whole; 3], step: Whole) -> [Whole; 3] {
+  [cell[0].plus(step), cell[1].plus(step), cell[2].plus(step)]
+}

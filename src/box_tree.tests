@@ -26,3 +26,16 @@ test "fractions are rounded down, and a block with no corners has no bounds" {
   expect bounds_of([Vector(-1, 1, 3, 2)]) == Bounds { low: cell, high: cell }
   expect bounds_of([]) is none
 }
+
+test "the tree finds just the boxes that are near a point" (pairs: List<Pair>, point: [Spot; 3]) {
+  tree = BoxTree(pairs.map(pair => pair.bounds()))
+  for reach in 0..3 {
+    found = tree.near(Vector(point[0], point[1], point[2], 1), reach)
+    for at, pair in pairs {
+      expect found.has(at) == [0, 1, 2].all(axis => {
+        (a, b) = (pair.a[axis], pair.b[axis])
+        min(a, b) - reach <= point[axis] <= max(a, b) + reach
+      })
+    }
+  }
+}

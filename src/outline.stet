@@ -206,7 +206,8 @@ fn corners_of(edges: [Edge]) -> List<Point> {
   corners
 }
 
-fn comes_before(a: Point, b: Point) -> Bool {
+// Goes by x, then y, then z.
+pub fn comes_before(a: Point, b: Point) -> Bool {
   gap = a.blend(b.w, b, a.w.negated())
   (gap.x.sign(), gap.y.sign(), gap.z.sign()) < (0, 0, 0)
 }

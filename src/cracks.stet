@@ -1,0 +1,107 @@
+// Finds the off-grid corners that make cracks, and puts the worst first.
+import parallel
+import ./box_tree { BoxTree }
+import ./entry { Entry }
+import ./fate { Fate }
+import ./flaw { Flaw, Neighbor }
+import ./outline
+import ./shape { Grid, Shape }
+import ./space { Point }
+import ./width { Width }
+
+// `block` has the corner, which misses or rests on `other`. Both are positions in the whole level.
+pub data Crack { corner: Point, block: Size, other: Size, flaw: Flaw }
+
+pub fn cracks_in(entry: Entry, grid: Grid, width: Width) -> List<Crack> {
+  scene = Scene(entry)
+  by_block = parallel.filled_by(entry.shapes.size, block => scene.cracks_of(block, grid, width))
+
+  // Corners at one point make the same crack, unless they're hidden. The first block's is listed.
+  var cracks = List<Crack>(), seen = Set<Point>()
+  for found in take by_block {
+    for crack in take found {
+      if seen.has(crack.corner) { continue }
+      seen.add(crack.corner)
+      cracks.push(crack)
+    }
+  }
+
+  cracks.sort_with(is_listed_before)
+  cracks
+}
+
+fn is_listed_before(crack: Crack, later: Crack) -> Bool {
+  match (crack.flaw, later.flaw) {
+    (:gap(_), :seam) => true
+    (:seam, :gap(_)) => false
+    (:gap(own), :gap(other)) if other.is_below(own) => true
+    (:gap(own), :gap(other)) if own.is_below(other) => false
+    else => outline.comes_before(crack.corner, later.corner)
+  }
+}
+
+fn takes_part(shape: Shape, fate: Fate) -> Bool {
+  fate.stays()
+    and shape.kind is :closed
+    and not shape.needed.all(face => is_see_through(face.material.name))
+}
+
+// The reader has already put the name in lower case.
+fn is_see_through(texture: [u8]) -> Bool {
+  name = texture.cut_last('/').1 else texture
+  name.first() is some('*' | '{') or name is "clip" | "trigger" | "hint" | "skip"
+}
+
+// A block that takes no part is none among the neighbors.
+type Scene { shapes: [Shape], neighbors: List<Neighbor?>, tree: BoxTree }
+
+fn Scene.new(entry: Entry) -> Scene {
+  shapes = entry.shapes[..]
+  neighbors: List<Neighbor?> = List.filled_by(shapes.size, at => {
+    if takes_part(shapes[at], entry.fates[at]) { Neighbor(shapes[at]) } else { none }
+  })
+
+  boxes = List.filled_by(shapes.size, at => {
+    if neighbors[at] is none { none } else { box_tree.bounds_of(shapes[at].outline.corners) }
+  })
+
+  Scene { shapes, neighbors, tree: BoxTree(boxes) }
+}
+
+fn Scene.cracks_of(self, block: Size, grid: Grid, width: Width) -> List<Crack> {
+  if @neighbors[block] is none { return [] }
+  @shapes[block].off_grid_corners(grid).filter_map(corner => @crack_at(block, corner, grid, width))
+}
+
+fn Scene.crack_at(self, block: Size, corner: Point, grid: Grid, width: Width) -> Crack? {
+  nearby = @tree.near(corner, width.thousandths.ceil_div(1000)).filter(other => other != block)
+  if nearby.any(other => @hides(other, block, corner)) { return none }
+
+  var best: Crack? = none
+  for other in nearby {
+    neighbor = @neighbors[other] else continue
+    flaw = neighbor.flaw_at(corner, grid, width.distance()) else continue
+    crack = Crack { corner, block, other, flaw }
+    if best is some(rival) and not crack.is_chosen_over(rival) { continue }
+    best = crack
+  }
+
+  best
+}
+
+fn Scene.hides(self, other: Size, block: Size, corner: Point) -> Bool {
+  @shapes[other].block.owner() == @shapes[block].block.owner()
+    and @neighbors[other] is some(neighbor)
+    and neighbor.surrounds(corner)
+}
+
+// A corner's crack is its narrowest gap, or else a seam. A tie goes to the first other block.
+fn Crack.is_chosen_over(self, rival: Crack) -> Bool {
+  match (@flaw, rival.flaw) {
+    (:gap(_), :seam) => true
+    (:seam, :gap(_)) => false
+    (:gap(own), :gap(other)) if own.is_below(other) => true
+    (:gap(own), :gap(other)) if other.is_below(own) => false
+    else => @other < rival.other
+  }
+}
