@@ -8,6 +8,7 @@ import ./entry
 import ./level
 import ./report { Style }
 import ./shape
+import ./width { Width }
 
 // Only `check_entry` saves or removes a file, and only one of the results that `clash_among` has
 // found to be no entry.
@@ -15,7 +16,7 @@ claim never uses files except [io.make_folders, io.lock, io.stat, io.read, io.sa
 claim never uses io.save except [check_entry]
 claim never uses io.remove except [check_entry]
 
-claim before check_entry(job, _) {
+claim before check_entry(job, _, _) {
   any clash_among(jobs) returned none {
     any cleared in jobs { identical(cleared, job) }
   }
@@ -28,12 +29,13 @@ data Options {
   out: cli.File,         // the folder to write to
   grid: shape.Grid = 1,  // the distance between grid points
   corners: Bool,         // list every block's corners and faces too
+  cracks: Width?,        // list the corners that make seams, or gaps up to this wide
 }
 
 type Entries = List<cli.File> where it.size > 0, "needs at least one file"
 
 Options is cli.Cli {
-  entries as "ENTRY", out as "-o --out DIR", grid as "-g --grid N"
+  entries as "ENTRY", out as "-o --out DIR", grid as "-g --grid N", cracks as "--cracks WIDTH"
 }
 
 // A run ends with the worst of its entries' codes.
@@ -102,7 +104,7 @@ fn clash_among(jobs: [Job]) -> Text? {
 
 // The report is saved last, after the old one is removed. So if there's a report, the cleaned level
 // beside it is the one that it describes.
-fn check_entry(job: Job, style: Style) -> Outcome {
+fn check_entry(job: Job, style: Style, crack_width: Width?) -> Outcome {
   claim before io.remove(path, _) { job.has_result(path) }
   claim before io.save(path, _, _) { job.has_result(path) }
 
@@ -113,7 +115,7 @@ fn check_entry(job: Job, style: Style) -> Outcome {
 
   claim if succeeds and result is not :failed {
     any entry.check(_) returned checked {
-      any report.report_on(described, used) returned found {
+      any report.report_on(described, used, _) returned found {
         identical(described, checked)
           and used == style
           and (any io.save(path, bytes, _) returned _ {
@@ -136,11 +138,13 @@ fn check_entry(job: Job, style: Style) -> Outcome {
     return refuse(job, "{job.source.display()}: line {e.line}: {e.mistake.message}")
   }
 
-  found = report.report_on(checked, style)
+  found = report.report_on(checked, style, crack_width)
   headline = "{printf.replace_control_chars(job.file_name)}: {found.summary}"
   io.save(job.cleaned, checked.cleaned())
-  io.save(job.report, "{headline}\ngrid: {style.grid}\n{found.details}")
+  body = found.crack_list(crack_width) + found.details
+  io.save(job.report, "{headline}\ngrid: {style.grid}\n{body}")
   Console.print(headline)
+  for line in found.worst_cracks() { Console.print(line) }
   if found.has_problems { :has_problems } else { :sound }
 }
 
@@ -158,7 +162,7 @@ fn complain(message: Str) -> Outcome {
 
 fn run(options: Options) -> u8 {
   claim clash_among.calls.size <= 1  // So it sees all of the entries that get checked, together.
-  claim before check_entry(_, style) { style.grid == options.grid }
+  claim before check_entry(_, style, _) { style.grid == options.grid }
 
   out = options.out.path()
   jobs = options.entries.map(file => job_for(file, out))
@@ -169,7 +173,7 @@ fn run(options: Options) -> u8 {
   style = Style { grid: options.grid, lists_corners: options.corners }
   var exit_code: u8 = 0
   for job in jobs {
-    outcome = check_entry(job, style) catch e { complain(e.unquoted()) }
+    outcome = check_entry(job, style, options.cracks) catch e { complain(e.unquoted()) }
     exit_code = max(exit_code, outcome.exit_code)
   }
 

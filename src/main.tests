@@ -1,7 +1,7 @@
 // These tests run the real main on a simulated machine.
 import file_details
 import server/scenarios { CommandResult, check_concurrent, read_file, run_command, write_file }
-import ./samples { box_lines, braced, class_text, cube_lines, entity_text, key_line }
+import ./samples { box_lines, braced, class_text, cube_lines, entity_text, key_line, ramp_lines }
 
 fn sound() -> Text { entity_text([cube_lines(0, 8)]) }
 
@@ -215,6 +215,153 @@ test "the options reach the report" with scenarios {
     lines = (read_file("out/sound.report.txt") else "").lines().map(line => copy line)
     expect lines[..2] == ["sound.map: kept 1 of 1 block; found 7 off-grid corners", "grid: 16"]
     expect lines.has("  corner 7: (8, 8, 8)")
+  })
+}
+
+// The high end of a ramp, which is 64/3 high, is against it.
+fn wall(height: Int, material: Str = "stone") -> List<Text> {
+  box_lines([64, 0, 0], [128, 32, height], material)
+}
+
+fn pillar(material: Str = "metal") -> List<Text> { box_lines([56, -8, 0], [72, 8, 64], material) }
+
+fn world(blocks: [List<Text>]) -> Text { class_text("worldspawn", blocks) }
+
+fn ramp_gap(y: Int, other: Str = "entity 0, block 1 (line 10)") -> Text {
+  "  gap of 0.334 near 64 {y} 21: corner (64, {y}, 64/3) of entity 0, block 0 (line 3) "
+    + "misses {other}\n"
+}
+
+fn expect_printed(text: Str, options: Str, summary: Str, lines: Str = "") {
+  write_file("entry.map", text)
+  expect run_command("entry.map {options} --out out")
+    == CommandResult { exit_code: 1, stdout: "entry.map: {summary}\n{lines}" }
+}
+
+test "cracks are printed, and listed before the report's sections" with scenarios {
+  (options, count, heading, lines) = each(
+    ("--cracks 0.5", ", 2 cracks", "crack width: 0.500\n", ramp_gap(0) + ramp_gap(32)),
+    ("--cracks 0.333", "", "crack width: 0.333\n", ""),
+    ("", "", "", ""),
+  )
+  text = world([ramp_lines(), wall(21)])
+  summary = "kept 2 of 2 blocks; found 2 off-grid corners{count}"
+  with_tool(() => {
+    expect_printed(text, options, summary, lines)
+    expect read_file("out/entry.clean.map") == text
+    expect read_file("out/entry.report.txt") == """
+      entry.map: {summary}
+      grid: 1
+      {heading}{lines}
+      entity 0, block 0 (line 3)
+        off-grid corner (64, 0, 64/3)
+        off-grid corner (64, 32, 64/3)
+
+      """
+  })
+}
+
+test "a post on a ramp makes seams, but a ramp beside another doesn't" with scenarios {
+  var post = box_lines([8, 8, 0], [16, 16, 64], "wood")
+  post[4] = "( 3 0 1 ) ( 0 1 0 ) ( 0 0 0 ) wood 0 0 0 1 1\n"
+  blocks = "of entity 0, block 1 (line 10) rests on entity 0, block 0 (line 3)"
+  with_tool(() => {
+    expect_printed(
+      world([ramp_lines(), post, wall(64)]),
+      "--cracks 1",
+      "kept 3 of 3 blocks; found 6 off-grid corners, 2 cracks",
+      "  seam near 8 8 3: corner (8, 8, 8/3) {blocks}\n"
+        + "  seam near 8 16 3: corner (8, 16, 8/3) {blocks}\n",
+    )
+    pair = world([ramp_lines(0, 32, length: 65), ramp_lines(32, 64, length: 65)])
+    expect_printed(pair, "--cracks 1", "kept 2 of 2 blocks; found 4 off-grid corners")
+  })
+}
+
+test "a group hides the world's corners, unless a layer is omitted, and a door doesn't"
+    with scenarios {
+  summary = "kept 3 of 3 blocks; found 2 off-grid corners"
+  both = world([ramp_lines(), wall(21)])
+  omit = key_line("classname", "func_group") + key_line("_tb_layer_omit_from_export", "1")
+  grouped_wall = "entity 1, block 0 (line 13)"
+  (text, count, lines) = each(
+    (both + class_text("func_group", [pillar()]), "1 crack", ramp_gap(32)),
+    (both + class_text("func_door", [pillar()]), "2 cracks", ramp_gap(0) + ramp_gap(32)),
+    (
+      world([ramp_lines()]) + class_text("func_group", [wall(21)]) + entity_text([pillar()], omit),
+      "2 cracks",
+      ramp_gap(0, grouped_wall) + ramp_gap(32, grouped_wall),
+    ),
+  )
+  with_tool(() => expect_printed(text, "--cracks 1", "{summary}, {count}", lines))
+}
+
+test "see-through and open-ended blocks take no part in cracks" with scenarios {
+  stone_topped = wall(21, "skip")[..5] + wall(21)[5..]
+  with_tool(() => {
+    expect_printed(
+      world([ramp_lines(), stone_topped, pillar("*water1")]),
+      "--cracks 1",
+      "kept 3 of 3 blocks; found 2 off-grid corners, 2 cracks",
+      ramp_gap(0) + ramp_gap(32),
+    )
+    expect_printed(
+      world([ramp_lines(), wall(21, "e1u1/CLIP")]),
+      "--cracks 1",
+      "kept 2 of 2 blocks; found 2 off-grid corners",
+    )
+    expect_printed(
+      world([ramp_lines(), wall(21)[..4] + wall(21)[5..]]),
+      "--cracks 1",
+      "kept 2 of 2 blocks; found 1 open-ended block, 2 off-grid corners",
+    )
+  })
+}
+
+test "a point that several blocks share is one crack" with scenarios {
+  ramps = [ramp_lines(), ramp_lines(), ramp_lines(32, 64)]
+  walls = [box_lines([64, 0, 22], [128, 64, 32]), box_lines([64, 32, 0], [128, 64, 21])]
+  summary = "kept 4 of 5 blocks; found 1 duplicate block, 4 off-grid corners, 3 cracks"
+  lines = """
+      gap of 0.667 near 64 0 21: corner (64, 0, 64/3) of entity 0, block 0 (line 3) misses entity 0, block 3 (line 24)
+      gap of 0.334 near 64 32 21: corner (64, 32, 64/3) of entity 0, block 0 (line 3) misses entity 0, block 4 (line 32)
+      gap of 0.334 near 64 64 21: corner (64, 64, 64/3) of entity 0, block 2 (line 17) misses entity 0, block 4 (line 32)
+
+    """
+  with_tool(() => expect_printed(world(ramps[..] + walls), "--cracks 1", summary, lines))
+}
+
+test "five cracks are printed, and the report has the rest too" with scenarios {
+  text = world([
+    box_lines([-64; 3], [0, 0, 64]),
+    box_lines([3, 4, 0], [32; 3]),
+    box_lines([-32, 4, 0], [-16, 32, 32]),
+    box_lines([4, -96, 0], [32, -68, 32]),
+  ])
+  summary = "kept 4 of 4 blocks; found 16 off-grid corners, 6 cracks"
+  lines = [
+    "5.000 near 3 4 0: corner (3, 4, 0) of entity 0, block 1 (line 11)",
+    "5.000 near 3 4 32: corner (3, 4, 32) of entity 0, block 1 (line 11)",
+    "4.000 near -32 4 0: corner (-32, 4, 0) of entity 0, block 2 (line 19)",
+    "4.000 near -32 4 32: corner (-32, 4, 32) of entity 0, block 2 (line 19)",
+    "4.000 near -16 4 0: corner (-16, 4, 0) of entity 0, block 2 (line 19)",
+    "4.000 near -16 4 32: corner (-16, 4, 32) of entity 0, block 2 (line 19)",
+  ].map(middle => "  gap of {middle} misses entity 0, block 0 (line 3)\n")
+  with_tool(() => {
+    expect_printed(text, "--grid 8 --cracks 5", summary, "{lines[..5].join("")}  and 1 more\n")
+    start = "entry.map: {summary}\ngrid: 8\ncrack width: 5.000\n{lines.join("")}\nentity 0, block 1"
+    expect read_file("out/entry.report.txt")?.starts_with(start) == true
+  })
+}
+
+test "a wrong crack width is a wrong command line" with scenarios {
+  with_tool(() => {
+    for width in ["0", "16.001", ".5", "0.5000", "-1", "wide", "''", ""] {
+      refused = run_command("sound.map --out out --cracks {width}")
+      expect refused.exit_code == 2 and refused.stdout == "" and refused.stderr.contains("cracks")
+    }
+
+    expect read_file("out/sound.report.txt") is none
   })
 }
 

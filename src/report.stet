@@ -2,16 +2,19 @@
 part proofs/report
 
 import printf
+import ./cracks { Crack, cracks_in }
 import ./entry { Entry }
 import ./fate { Fate }
 import ./level { Face, Span }
-import ./shape { Grid, Shape, is_grid_point }
+import ./shape { Grid, Shape, is_grid_point, snapped }
 import ./space { Point, point_text }
+import ./width { Width }
 
 pub data Style { grid: Grid = 1, lists_corners: Bool = false }
 
 pub data Report {
-  summary: Text,  // One line.
+  summary: Text,            // One line.
+  cracks: List<Text> = [],  // A line for each, worst first.
   details: Text,
   has_problems: Bool,
 }
@@ -23,14 +26,16 @@ table Finding  | one: Str           | many: Str {
   buried       | "buried block"     | "buried blocks"
   useless_face | "useless face"     | "useless faces"
   off_grid     | "off-grid corner"  | "off-grid corners"
+  crack        | "crack"            | "cracks"
 }
 
 // A line of the report, and the block or face that it says was removed, if it says that.
 type Remark { finding: Finding, text: Text, removed: Span? = none }
   claim @text.starts_with("removed") == (@removed is not none)
 
-pub fn report_on(entry: Entry, style: Style) -> Report {
-  // Each block's remarks are listed under its name, and no line is added or lost.
+pub fn report_on(entry: Entry, style: Style, crack_width: Width? = none) -> Report {
+  // Each block's remarks are listed under its name, and no line is added or lost, whether or not
+  // cracks are asked for.
   claim if emptied_lines(entry) returns rest {
     has_sections(result.details.bytes, entry, entry.shapes.size, style, rest.bytes)
   }
@@ -47,7 +52,15 @@ pub fn report_on(entry: Entry, style: Style) -> Report {
   ending = emptied_lines(entry)
   proof sections_stay(details.bytes, entry, entry.shapes.size, style, [], ending.bytes)
   details.add(ending)
-  Report { summary: summary_of(entry, counts), details, has_problems: not counts.is_empty() }
+
+  cracks = if crack_width is some(width) { crack_lines(entry, style.grid, width) } else { [] }
+  if not cracks.is_empty() { counts[:crack] = cracks.size }
+  Report {
+    summary: summary_of(entry, counts),
+    cracks,
+    details,
+    has_problems: not counts.is_empty(),
+  }
 }
 
 // True if the text is the sections on the first `count` blocks, and then `rest`.
@@ -216,6 +229,38 @@ fn outline_lines(shape: Shape) -> List<Text> {
     lines.push("{face_name(shape.needed[at])}: {corners}")
   }
 
+  lines
+}
+
+fn crack_lines(entry: Entry, grid: Grid, width: Width) -> List<Text> {
+  cracks_in(entry, grid, width).map(crack => crack_line(entry.shapes, crack))
+}
+
+fn crack_line(shapes: [Shape], crack: Crack) -> Text {
+  Point { x, y, z, .. } = snapped(crack.corner, 1)
+  place = "near {x} {y} {z}: corner {point_text(crack.corner)} of {name_of(shapes[crack.block])}"
+  match crack.flaw {
+    :gap(gap) => "  gap of {Width.covering(gap)} {place} misses {name_of(shapes[crack.other])}"
+    :seam => "  seam {place} rests on {name_of(shapes[crack.other])}"
+  }
+}
+
+// What a saved report has between its grid and its sections.
+pub fn Report.crack_list(self, crack_width: Width?) -> Text {
+  width = crack_width else return ""
+  var text = "crack width: {width}\n"
+  for line in @cracks { text.add("{line}\n") }
+
+  text
+}
+
+const cracks_printed = 5
+
+// The lines that are printed under the summary.
+pub fn Report.worst_cracks(self) -> List<Text> {
+  var lines = copy @cracks.first_items(cracks_printed)
+  more = @cracks.size - lines.size
+  if more > 0 { lines.push("  and {more.with_commas()} more") }
   lines
 }
 

@@ -110,6 +110,13 @@ test "every corner and face can be listed" {
     """
 }
 
+test "only cracks after the fifth are counted as more" {
+  (count, printed, last) = each((1, 1, "0"), (5, 5, "4"), (1209, 6, "  and 1,204 more"))
+  cracks = List.filled_by(count, at => "{at}")
+  lines = Report { summary: "", cracks, details: "", has_problems: true }.worst_cracks()
+  expect lines.size == printed and lines.last() == last
+}
+
 // A face or a brace, and how it's laid out. It has a line to itself if it and the piece before it
 // both end theirs.
 table Ending | spelling: Str {
