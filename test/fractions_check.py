@@ -3,49 +3,17 @@
 
 The blocks are boxes with random cuts, at sizes up to the largest coordinates that can be read.
 """
-import itertools
 import os
 import random
 import re
 import subprocess
 from fractions import Fraction
 
-
-def cross(u, v):
-    return (u[1] * v[2] - u[2] * v[1], u[2] * v[0] - u[0] * v[2], u[0] * v[1] - u[1] * v[0])
-
-
-def dot(u, v):
-    return sum(s * t for s, t in zip(u, v))
-
-
-def plane(a, b, c):
-    normal = cross([s - t for s, t in zip(a, b)], [s - t for s, t in zip(c, b)])
-    return normal, dot(normal, b)
-
-
-def corners(block):
-    planes = [plane(*face) for face in block]
-    found = set()
-    for (p, d), (q, e), (r, f) in itertools.combinations(planes, 3):
-        over = dot(p, cross(q, r))
-        if over:
-            parts = zip(cross(q, r), cross(r, p), cross(p, q))
-            point = tuple(Fraction(dot((d, e, f), part), over) for part in parts)
-            if all(dot(normal, point) <= limit for normal, limit in planes):
-                found.add(point)
-    return found
+from geometry import box, corners, dot, face_line, plane
 
 
 def random_block(rng, low, high):
-    block = [
-        ((low, 0, 0), (low, 1, 0), (low, 0, 1)),
-        ((high, 0, 0), (high, 0, 1), (high, 1, 0)),
-        ((0, low, 0), (0, low, 1), (1, low, 0)),
-        ((0, high, 0), (1, high, 0), (0, high, 1)),
-        ((0, 0, low), (1, 0, low), (0, 1, low)),
-        ((0, 0, high), (0, 1, high), (1, 0, high)),
-    ]
+    block = box([low] * 3, [high] * 3)
     for _ in range(rng.randrange(6)):
         face = [tuple(rng.randint(low, high) for _ in range(3)) for _ in range(3)]
         limit = plane(*face)[1]
@@ -53,10 +21,6 @@ def random_block(rng, low, high):
             block.append(face if limit > 0 else face[::-1])
     rng.shuffle(block)
     return block
-
-
-def face_line(face):
-    return " ".join("( %d %d %d )" % point for point in face) + " stone 0 0 0 1 1\n"
 
 
 def read_face(line):
