@@ -77,12 +77,13 @@ fn Scene.crack_at(self, block: Size, corner: Point, grid: Grid, width: Width) ->
   nearby = @tree.near(corner, width.thousandths.ceil_div(1000)).filter(other => other != block)
   if nearby.any(other => @hides(other, block, corner)) { return none }
 
-  var best: Crack? = none
+  var best: Crack? = none, limit = width.distance()
   for other in nearby {
     neighbor = @neighbors[other] else continue
-    flaw = neighbor.flaw_at(corner, grid, width.distance()) else continue
+    flaw = neighbor.flaw_at(corner, grid, limit) else continue
     crack = Crack { corner, block, other, flaw }
     if best is some(rival) and not crack.is_chosen_over(rival) { continue }
+    if flaw is :gap(gap) { limit = gap }  // No wider gap needs to be measured.
     best = crack
   }
 
