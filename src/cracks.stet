@@ -74,14 +74,23 @@ fn Scene.cracks_of(self, block: Size, grid: Grid, width: Width) -> List<Crack> {
 }
 
 fn Scene.crack_at(self, block: Size, corner: Point, grid: Grid, width: Width) -> Crack? {
-  nearby = @tree.near(corner, width.thousandths.ceil_div(1000)).filter(other => other != block)
-  if nearby.any(other => @hides(other, block, corner)) { return none }
+  if @tree.near(corner, 0).any(other => @hides(other, block, corner)) { return none }
+  @chosen_crack(block, corner, grid, width)
+}
+
+fn Scene.chosen_crack(self, block: Size, corner: Point, grid: Grid, width: Width) -> Crack? {
+  // A large width can take in a hundred small rocks, but a gap that's close by rules them all out.
+  if width.thousandths > 2000 {
+    close_by = @chosen_crack(block, corner, grid, Width { thousandths: width.thousandths / 2 })
+    if close_by is some(crack) and crack.flaw is :gap(_) { return close_by }
+  }
 
   var best: Crack? = none, limit = width.distance()
-  for other in nearby {
+  for other in @tree.near(corner, width.thousandths.ceil_div(1000)) {
+    if other == block { continue }
     neighbor = @neighbors[other] else continue
     flaw = neighbor.flaw_at(corner, grid, limit) else continue
-    crack = Crack { corner, block, other, flaw }
+    crack = Crack { corner: copy corner, block, other, flaw }
     if best is some(rival) and not crack.is_chosen_over(rival) { continue }
     if flaw is :gap(gap) { limit = gap }  // No wider gap needs to be measured.
     best = crack

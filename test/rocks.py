@@ -56,4 +56,4 @@ for name, rocks in {"field.map": field, "heap.map": heap}.items():
     plain, _ = run(name)
     taken, lines = run(name, "--cracks", "16")
     assert lines[0].endswith(" cracks") and len(lines) == 7, lines
-    assert taken < 15 * plain, f"{name}: {taken:.1f} s of the processor, {plain:.1f} s without"
+    assert taken < 10 * plain, f"{name}: {taken:.1f} s of the processor, {plain:.1f} s without"
