@@ -3,12 +3,10 @@ import ./space { Vector }
 import ./width { Width }
 
 // It rises 1 in 3 along x, from the origin.
-fn ramp() -> Neighbor {
-  Neighbor(Shape(block_of(cube(0, 64) + [Vector(-1, 0, 3, 0)])))
-}
+fn ramp() -> Shape { Shape(block_of(cube(0, 64) + [Vector(-1, 0, 3, 0)])) }
 
 fn flaw_text(corner: Point, grid: Grid = 1) -> Text {
-  match ramp().flaw_at(corner, grid, Width { thousandths: 500 }.distance()) {
+  match Neighbor(ramp()).flaw_at(corner, grid, Width { thousandths: 500 }.distance()) {
     some(:gap(gap)) => "gap of {Width.covering(gap)}"
     some(:seam) => "seam"
     none => "none"
@@ -36,6 +34,6 @@ test "one of the block's own corners makes no seam" {
 
 test "a corner that's strictly inside makes no seam, even if snapping would take it outside" {
   inside = Vector(16, 16, 5, 2)
-  expect ramp().surrounds(inside) and not ramp().surrounds(Vector(24, 24, 8, 3))
+  expect Neighbor(ramp()).surrounds(inside) and not Neighbor(ramp()).surrounds(Vector(24, 24, 8, 3))
   expect flaw_text(inside) == "none"
 }

@@ -103,9 +103,32 @@ fn is_on_grid(point: Point, grid: Grid) -> Bool {
   point.x.is_multiple_of(step) and point.y.is_multiple_of(step) and point.z.is_multiple_of(step)
 }
 
+// The whole number that's nearest to a fraction. A tie goes to the greater.
+spec fn rounded(top: Int, bottom: Int) -> Int {
+  require bottom > 0
+  claim -bottom < 2 * (result * bottom - top) <= bottom
+
+  (2 * top + bottom).floor_div(2 * bottom)
+}
+
+pub spec fn grid_point_nearest(point: Ideal, grid: Grid) -> Ideal {
+  opaque
+
+  require point.w > 0
+
+  step = point.w * grid
+  Ideal {
+    x: rounded(point.x, step) * grid,
+    y: rounded(point.y, step) * grid,
+    z: rounded(point.z, step) * grid,
+    w: 1,
+  }
+}
+
 // Takes each coordinate to the nearest multiple of the grid. A tie goes to the greater.
 pub fn snapped(point: Point, grid: Grid) -> Point {
   require point.w.sign() > 0
+  claim result.ideal() == grid_point_nearest(point.ideal(), grid)
 
   Point {
     x: nearest_multiple(point.x, point.w, grid),
@@ -117,6 +140,7 @@ pub fn snapped(point: Point, grid: Grid) -> Point {
 
 fn nearest_multiple(top: Whole, bottom: Whole, grid: Grid) -> Whole {
   require bottom.sign() > 0
+  claim result.value() == rounded(top.value(), bottom.value() * grid) * grid
 
   step = bottom.times(Whole(grid))
   top.plus(top).plus(step).floor_div(step.plus(step)).times(Whole(grid))

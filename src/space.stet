@@ -24,6 +24,13 @@ pub spec fn Ideal.dot(self, other: Ideal) -> Int {
   @x * other.x + @y * other.y + @z * other.z + @w * other.w
 }
 
+// The dot product without w.
+pub spec fn Ideal.inner(self, other: Ideal) -> Int {
+  opaque
+
+  @x * other.x + @y * other.y + @z * other.z
+}
+
 pub spec fn Ideal.blend(self, weight: Int, other: Ideal, other_weight: Int) -> Ideal {
   opaque
 
@@ -108,7 +115,11 @@ pub fn Vector.flipped(self) -> Vector {
 }
 
 // Returns the direction in which a plane faces, or in which a point lies from the origin.
-pub fn Vector.direction(self) -> Vector { Vector { ..self, w: Whole(0) } }
+pub fn Vector.direction(self) -> Vector {
+  claim result.ideal() == Ideal { ..@ideal(), w: 0 }
+
+  Vector { ..self, w: Whole(0) }
+}
 
 pub fn Vector.is_zero(self) -> Bool {
   claim result == @ideal().is_zero()

@@ -1,23 +1,23 @@
 // Why the search may move onto a plane that cuts off its point, and look only there.
 part of search
 
-spec fn ideal_trace(wall: Plane, axis: Vector, plane: Plane) -> Ideal {
+pub spec fn ideal_trace(wall: Plane, axis: Vector, plane: Plane) -> Ideal {
   wall.ideal()
     .blend(-plane.ideal().dot(axis.ideal()), plane.ideal(), wall.ideal().dot(axis.ideal()))
 }
 
-spec fn are_traces(traces: [Plane], planes: [Plane], wall: Plane, axis: Vector) -> Bool {
+pub spec fn are_traces(traces: [Plane], planes: [Plane], wall: Plane, axis: Vector) -> Bool {
   traces.size == planes.size
     and every i in 0..planes.size { traces[i].ideal() == ideal_trace(wall, axis, planes[i]) }
 }
 
 // Where the line through `point` along `axis` meets the wall.
-spec fn lifted(wall: Plane, axis: Vector, point: Ideal) -> Ideal {
+pub spec fn lifted(wall: Plane, axis: Vector, point: Ideal) -> Ideal {
   axis.ideal().blend(-wall.ideal().dot(point), point, wall.ideal().dot(axis.ideal()))
 }
 
 // Where the line from a point that's outside the wall to one that isn't meets the wall.
-spec fn slid(wall: Plane, outside: Ideal, inside: Ideal) -> Ideal {
+pub spec fn slid(wall: Plane, outside: Ideal, inside: Ideal) -> Ideal {
   outside.blend(-wall.ideal().dot(inside), inside, wall.ideal().dot(outside))
 }
 
@@ -25,7 +25,7 @@ proof fn lifting_matches_trace(wall: Plane, axis: Vector, plane: Plane, point: I
   claim plane.ideal().dot(lifted(wall, axis, point)) == ideal_trace(wall, axis, plane).dot(point)
 }
 
-proof fn answer_on_wall_lifts(
+pub proof fn answer_on_wall_lifts(
   planes: [Plane],
   traces: [Plane],
   wall: Plane,
@@ -43,7 +43,7 @@ proof fn answer_on_wall_lifts(
   }
 }
 
-proof fn sliding_keeps_side(
+pub proof fn sliding_keeps_side(
   wall: Plane,
   axis: Vector,
   plane: Plane,
