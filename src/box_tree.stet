@@ -218,17 +218,52 @@ fn BoxTree.collect_around(self, inner: Bounds, edit items: List<Size>) {
   }
 }
 
+// The box's high end was rounded down, so what's in it may go on nearly to the next whole number.
+pub spec fn Bounds.comes_near(self, point: Ideal, reach: Int) -> Bool {
+  every axis in 0..3 {
+    past(point, axis, @low[axis].value() - reach) >= 0
+      and past(point, axis, @high[axis].value() + 1 + reach) < 0
+  }
+}
+
+pub spec fn BoxTree.has_box(self, item: Int, bounds: Bounds) -> Bool {
+  every inner: Bounds {
+    if bounds.surrounds(inner) { @leads_to(item, inner) }
+  }
+}
+
 // Returns the items whose boxes may come within `reach` of the point on every axis.
 pub fn BoxTree.near(self, point: Point, reach: Int) -> List<Size> {
   require point.w.sign() > 0
+  claim every item: Size {
+    every bounds: Bounds {
+      if @has_box(item, bounds) and bounds.comes_near(point.ideal(), reach) { result.has(item) }
+    }
+  }
 
   Point { x, y, z, w } = point
   cell = [x.floor_div(w), y.floor_div(w), z.floor_div(w)]
 
   // A box overlaps another just when it's around that one turned inside out.
-  @around(Bounds { low: shifted(cell, Whole(reach)), high: shifted(cell, Whole(-reach)) })
+  inside_out = Bounds { low: shifted(cell, Whole(reach)), high: shifted(cell, Whole(-reach)) }
+  prove Bounds { low: cell, high: cell }.fit([point])
+  prove every bounds: Bounds {
+    if bounds.comes_near(point.ideal(), reach) { bounds.surrounds(inside_out) }
+  } by {
+    prove every axis in 0..3 {
+      bounds.low[axis].value() - reach <= cell[axis].value() <= bounds.high[axis].value() + reach
+    } by {
+      own = cell[axis].value()
+      later_mark_is_less_passed(point.ideal(), axis, own + 1, bounds.low[axis].value() - reach)
+      later_mark_is_less_passed(point.ideal(), axis, bounds.high[axis].value() + 1 + reach, own)
+    }
+  }
+
+  @around(inside_out)
 }
 
 fn shifted(cell: [Whole; 3], step: Whole) -> [Whole; 3] {
+  claim every axis in 0..3 { result[axis].value() == cell[axis].value() + step.value() }
+
   [cell[0].plus(step), cell[1].plus(step), cell[2].plus(step)]
 }

@@ -1,32 +1,120 @@
 // Finds the off-grid corners that make cracks, and puts the worst first.
+part proofs/cracks
+
 import parallel
-import ./box_tree { BoxTree }
+import ./box_tree { Bounds, BoxTree }
 import ./entry { Entry }
-import ./fate { Fate }
-import ./flaw { Flaw, Neighbor }
+import ./flaw { Flaw, Neighbor, is_strictly_inside, makes_flaw }
 import ./outline
-import ./shape { Grid, Shape }
-import ./space { Point }
+import ./shape { Grid, Shape, is_grid_point }
+import ./space { Ideal, Point }
+import ./twins { are_in_one_entity }
 import ./width { Width }
 
 // `block` has the corner, which misses or rests on `other`. Both are positions in the whole level.
 pub data Crack { corner: Point, block: Size, other: Size, flaw: Flaw }
 
+spec fn is_in_play(entry: Entry, at: Int) -> Bool {
+  0 <= at < entry.shapes.size
+    and entry.fates[at].stays()
+    and entry.shapes[at].kind is :closed
+    and any face in entry.shapes[at].needed { not is_see_through(face.material.name) }
+}
+
+spec fn is_hidden_by(entry: Entry, other: Int, block: Int, corner: Point) -> Bool {
+  require 0 <= block < entry.shapes.size
+
+  is_in_play(entry, other)
+    and are_in_one_entity(entry.shapes[block].block, entry.shapes[other].block)
+    and is_strictly_inside(corner.ideal(), entry.shapes[other])
+}
+
+// True if the block takes part, and this is an off-grid corner of it that isn't hidden.
+spec fn is_exposed(entry: Entry, grid: Grid, block: Int, corner: Point) -> Bool {
+  opaque
+
+  is_in_play(entry, block)
+    and entry.shapes[block].outline.corners.has(corner)
+    and not is_grid_point(corner, grid)
+    and every other in 0..entry.shapes.size { not is_hidden_by(entry, other, block, corner) }
+}
+
+// True if the corner does make that flaw with the other block. It makes none with its own.
+spec fn Crack.is_real(self, entry: Entry, grid: Grid, width: Width) -> Bool {
+  is_in_play(entry, @other)
+    and makes_flaw(@corner.ideal(), entry.shapes[@other], grid, @flaw)
+    and @flaw.is_within(width.square())
+}
+
+spec fn Crack.outranks(self, rival: Crack) -> Bool {
+  @flaw.outranks(rival.flaw) or (not rival.flaw.outranks(@flaw) and @other < rival.other)
+}
+
+// True if it's the corner's narrowest gap, or else a seam, with the first block that gives that.
+spec fn Crack.is_best(self, entry: Entry, grid: Grid, width: Width) -> Bool {
+  opaque
+
+  @is_real(entry, grid, width) and every rival: Crack {
+    if rival.corner == @corner and rival.is_real(entry, grid, width) { not rival.outranks(self) }
+  }
+}
+
+spec fn makes_crack(entry: Entry, grid: Grid, width: Width, corner: Point) -> Bool {
+  opaque
+
+  any crack: Crack { crack.corner == corner and crack.is_real(entry, grid, width) }
+}
+
 pub fn cracks_in(entry: Entry, grid: Grid, width: Width) -> List<Crack> {
+  // Every listed crack is real.
+  claim every crack in result {
+    is_exposed(entry, grid, crack.block, crack.corner) and crack.is_best(entry, grid, width)
+  }
+
+  // No corner that makes one is left out, though an earlier block's may stand for it.
+  claim every block in 0..entry.shapes.size {
+    every corner: Point {
+      if is_exposed(entry, grid, block, corner) and makes_crack(entry, grid, width, corner) {
+        any crack in result { crack.corner == corner and crack.block <= block }
+      }
+    }
+  }
+
   scene = Scene(entry)
   by_block = parallel.filled_by(entry.shapes.size, block => scene.cracks_of(block, grid, width))
+  var cracks = first_at_each_point(by_block)
+  cracks.sort_with(is_listed_before)
+  cracks
+}
 
-  // Corners at one point make the same crack, unless they're hidden. The first block's is listed.
+// Corners at one point make the same crack, unless they're hidden.
+fn first_at_each_point(by_block: [List<Crack>]) -> List<Crack> {
+  proved require every block, found in by_block {
+    every crack in found { crack.block == block }
+  }
+
+  claim is_drawn_from(result, by_block) and stands_for_all(result, by_block)
+
   var cracks = List<Crack>(), seen = Set<Point>()
-  for found in take by_block {
-    for crack in take found {
+  for block, found in by_block {
+    invariant is_drawn_from(cracks, by_block[..block]) and stands_for_all(cracks, by_block[..block])
+    invariant every corner in seen {
+      any crack in cracks { crack.corner == corner }
+    }
+
+    for at, crack in found {
+      invariant is_drawn_from(cracks, by_block[..block + 1])
+      invariant stands_for_all(cracks, by_block[..block]) and stands_for(cracks, found[..at])
+      invariant every corner in seen {
+        any first in cracks { first.corner == corner }
+      }
+
       if seen.has(crack.corner) { continue }
       seen.add(crack.corner)
       cracks.push(crack)
     }
   }
 
-  cracks.sort_with(is_listed_before)
   cracks
 }
 
@@ -40,10 +128,13 @@ fn is_listed_before(crack: Crack, later: Crack) -> Bool {
   }
 }
 
-fn takes_part(shape: Shape, fate: Fate) -> Bool {
-  fate.stays()
-    and shape.kind is :closed
-    and not shape.needed.all(face => is_see_through(face.material.name))
+fn takes_part(entry: Entry, at: Size) -> Bool {
+  require at < entry.shapes.size
+  claim result == is_in_play(entry, at)
+
+  entry.fates[at].stays()
+    and entry.shapes[at].kind is :closed
+    and not entry.shapes[at].needed.all(face => is_see_through(face.material.name))
 }
 
 // The reader has already put the name in lower case.
@@ -53,60 +144,185 @@ fn is_see_through(texture: [u8]) -> Bool {
 }
 
 // A block that takes no part is none among the neighbors.
-type Scene { shapes: [Shape], neighbors: List<Neighbor?>, tree: BoxTree }
+type Scene { entry: read Entry, neighbors: List<Neighbor?>, boxes: List<Bounds?>, tree: BoxTree }
+  claim @neighbors.size == @entry.shapes.size and every at, found in @neighbors {
+    (found is not none) == is_in_play(@entry, at)
+      and if found is some(neighbor) { neighbor.shape == @entry.shapes[at] }
+  }
+  claim are_boxes_of(@boxes, @entry) and @tree.indexes(@boxes)
 
 fn Scene.new(entry: Entry) -> Scene {
+  claim identical(result.entry, entry)
+
   shapes = entry.shapes[..]
   neighbors: List<Neighbor?> = List.filled_by(shapes.size, at => {
-    if takes_part(shapes[at], entry.fates[at]) { Neighbor(shapes[at]) } else { none }
+    if takes_part(entry, at) { Neighbor(shapes[at]) } else { none }
   })
+
+  prove every shape in shapes {
+    if shape.kind is :closed { shape.outline.corners.size > 0 }
+  } by {
+    fate.closed_block_has_a_corner(shape)
+  }
 
   boxes = List.filled_by(shapes.size, at => {
     if neighbors[at] is none { none } else { box_tree.bounds_of(shapes[at].outline.corners) }
   })
 
-  Scene { shapes, neighbors, tree: BoxTree(boxes) }
+  Scene { entry, neighbors, tree: BoxTree(boxes), boxes }
+}
+
+// Returns each block that takes part and is within `reach` of the corner, and perhaps others.
+fn Scene.near(self, corner: Point, reach: Size) -> List<Size> {
+  require corner.w.sign() > 0
+  claim every at, shape in @entry.shapes {
+    if is_in_play(@entry, at) and is_in_reach(shape, corner.ideal(), reach) { result.has(at) }
+  }
+
+  prove every at, shape in @entry.shapes {
+    if is_in_play(@entry, at) and is_in_reach(shape, corner.ideal(), reach) {
+      @boxes[at] is some(bounds)
+        and @tree.has_box(at, bounds)
+        and bounds.comes_near(corner.ideal(), reach)
+    }
+  } by {
+    if @boxes[at] is some(bounds) { box_comes_near(shape, bounds, corner.ideal(), reach) }
+  }
+
+  @tree.near(corner, reach)
 }
 
 fn Scene.cracks_of(self, block: Size, grid: Grid, width: Width) -> List<Crack> {
+  require block < @entry.shapes.size
+  claim every crack in result {
+    crack.block == block
+      and is_exposed(@entry, grid, block, crack.corner)
+      and crack.is_best(@entry, grid, width)
+  }
+
+  claim every corner: Point {
+    if is_exposed(@entry, grid, block, corner) and makes_crack(@entry, grid, width, corner) {
+      any crack in result { crack.corner == corner }
+    }
+  }
+
   if @neighbors[block] is none { return [] }
-  @shapes[block].off_grid_corners(grid).filter_map(corner => @crack_at(block, corner, grid, width))
+  exposed =
+    @entry.shapes[block].off_grid_corners(grid).filter(corner => not @is_hidden(block, corner))
+  prove every corner: Point {
+    exposed.has(corner) == is_exposed(@entry, grid, block, corner)
+  }
+
+  exposed.filter_map(corner => @crack_at(block, corner, grid, width))
+}
+
+fn Scene.is_hidden(self, block: Size, corner: Point) -> Bool {
+  require block < @entry.shapes.size, corner.w.sign() > 0
+  claim result == any other in 0..@entry.shapes.size { is_hidden_by(@entry, other, block, corner) }
+
+  prove every shape in @entry.shapes {
+    if is_strictly_inside(corner.ideal(), shape) { is_in_reach(shape, corner.ideal(), 0) }
+  } by {
+    own_point_is_in_reach(shape, corner.ideal(), 0)
+  }
+
+  @near(corner, 0).any(other => @hides(other, block, corner))
+}
+
+fn Scene.hides(self, other: Size, block: Size, corner: Point) -> Bool {
+  require block < @entry.shapes.size
+  claim result == is_hidden_by(@entry, other, block, corner)
+
+  @entry.shapes[other].block.owner() == @entry.shapes[block].block.owner()
+    and @neighbors[other] is some(neighbor)
+    and neighbor.surrounds(corner)
 }
 
 fn Scene.crack_at(self, block: Size, corner: Point, grid: Grid, width: Width) -> Crack? {
-  if @tree.near(corner, 0).any(other => @hides(other, block, corner)) { return none }
-  @chosen_crack(block, corner, grid, width)
-}
-
-fn Scene.chosen_crack(self, block: Size, corner: Point, grid: Grid, width: Width) -> Crack? {
-  // A large width can take in a hundred small rocks, but a gap that's close by rules them all out.
-  if width.thousandths > 2000 {
-    close_by = @chosen_crack(block, corner, grid, Width { thousandths: width.thousandths / 2 })
-    if close_by is some(crack) and crack.flaw is :gap(_) { return close_by }
+  require corner.w.sign() > 0
+  claim if result is some(crack) {
+    crack.corner == corner and crack.block == block and crack.is_best(@entry, grid, width)
+  } else {
+    not makes_crack(@entry, grid, width, corner)
   }
 
-  var best: Crack? = none, limit = width.distance()
-  for other in @tree.near(corner, width.thousandths.ceil_div(1000)) {
-    if other == block { continue }
+  // A large width can take in a hundred small rocks, but a gap that's close by rules them all out.
+  if width.thousandths > 2000 {
+    half = Width { thousandths: width.thousandths / 2 }
+    close_by = @crack_at(block, corner, grid, half)
+    if close_by is some(crack) and crack.flaw is :gap(_) {
+      proof best_gap_stays_best(@entry, grid, half, width, crack)
+      return close_by
+    }
+  }
+
+  reach = width.thousandths.ceil_div(1000)
+  prove every crack: Crack {
+    if crack.corner == corner and crack.is_real(@entry, grid, width) {
+      is_in_reach(@entry.shapes[crack.other], corner.ideal(), reach)
+    }
+  } by {
+    flaw_is_in_reach(@entry.shapes[crack.other], corner.ideal(), grid, crack.flaw, width, reach)
+  }
+
+  @best_among(@near(corner, reach), block, corner, grid, width)
+}
+
+fn Scene.best_among(
+  self,
+  others: [Size],
+  block: Size,
+  corner: Point,
+  grid: Grid,
+  width: Width,
+) -> Crack? {
+  require corner.w.sign() > 0
+  claim if result is some(crack) {
+    crack.corner == corner and crack.block == block and crack.is_real(@entry, grid, width)
+  }
+
+  claim every rival: Crack {
+    if rival.corner == corner and others.has(rival.other) and rival.is_real(@entry, grid, width) {
+      result is some(crack) and not rival.outranks(crack)
+    }
+  }
+
+  var best: Crack? = none
+  for at, other in others {
+    invariant if best is some(crack) {
+      crack.corner == corner and crack.block == block and crack.is_real(@entry, grid, width)
+    }
+
+    invariant every rival: Crack {
+      if rival.corner == corner
+          and others[..at].has(rival.other)
+          and rival.is_real(@entry, grid, width) {
+        best is some(crack) and not rival.outranks(crack)
+      }
+    }
+
     neighbor = @neighbors[other] else continue
+
+    // No gap that's wider than the best so far needs to be measured.
+    limit = if best is some(rival) and rival.flaw is :gap(gap) { gap } else { width.distance() }
+    proof narrower_limit_is_within(limit, width)
     flaw = neighbor.flaw_at(corner, grid, limit) else continue
     crack = Crack { corner: copy corner, block, other, flaw }
-    if best is some(rival) and not crack.is_chosen_over(rival) { continue }
-    if flaw is :gap(gap) { limit = gap }  // No wider gap needs to be measured.
+    if best is some(rival) {
+      proof ranks_are_ordered(crack, rival)
+      if not crack.is_chosen_over(rival) { continue }
+    }
+
     best = crack
   }
 
   best
 }
 
-fn Scene.hides(self, other: Size, block: Size, corner: Point) -> Bool {
-  @shapes[other].block.owner() == @shapes[block].block.owner()
-    and @neighbors[other] is some(neighbor)
-    and neighbor.surrounds(corner)
-}
-
 // A corner's crack is its narrowest gap, or else a seam. A tie goes to the first other block.
 fn Crack.is_chosen_over(self, rival: Crack) -> Bool {
+  claim result == @outranks(rival)
+
   match (@flaw, rival.flaw) {
     (:gap(_), :seam) => true
     (:seam, :gap(_)) => false

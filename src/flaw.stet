@@ -1,7 +1,7 @@
 // Compares an off-grid corner with one other block, which it may just miss or barely rest on.
 import random
 import ./corners { is_same_point }
-import ./distance { Distance, distance_within, is_distance }
+import ./distance { Distance, Square, distance_within, is_distance }
 import ./level { planes_of }
 import ./search { is_inside }
 import ./shape { Grid, Shape, grid_point_nearest, needed_planes_bound_it, snapped }
@@ -28,8 +28,8 @@ pub spec fn makes_flaw(corner: Ideal, block: Shape, grid: Grid, flaw: Flaw) -> B
   }
 }
 
-pub spec fn Flaw.is_within(self, limit: Distance) -> Bool {
-  if self is :gap(gap) { not limit.square().is_below(gap.square()) }
+pub spec fn Flaw.is_within(self, limit: Square) -> Bool {
+  if self is :gap(gap) { not limit.is_below(gap.square()) }
 }
 
 // A corner's crack is its narrowest gap, or else a seam.
@@ -81,11 +81,11 @@ fn coincide(a: Point, b: Point) -> Bool {
 pub fn Neighbor.flaw_at(self, corner: Point, grid: Grid, limit: Distance) -> Flaw? {
   require corner.w.sign() > 0
   claim if result is some(flaw) {
-    makes_flaw(corner.ideal(), @shape, grid, flaw) and flaw.is_within(limit)
+    makes_flaw(corner.ideal(), @shape, grid, flaw) and flaw.is_within(limit.square())
   }
 
   claim every flaw: Flaw {
-    if makes_flaw(corner.ideal(), @shape, grid, flaw) and flaw.is_within(limit) {
+    if makes_flaw(corner.ideal(), @shape, grid, flaw) and flaw.is_within(limit.square()) {
       result is some(found) and not flaw.outranks(found)
     }
   }

@@ -1,5 +1,5 @@
 // A crack's width as it's typed and printed, with three decimals.
-import ./distance { Distance }
+import ./distance { Distance, Square }
 import ./whole { Whole }
 
 type Thousandths = Int where 1 <= it <= 16_000
@@ -22,12 +22,23 @@ pub Width is FromText {
   }
 }
 
+pub spec fn Width.square(self) -> Square {
+  Square { top: @thousandths * @thousandths, bottom: 1000 * 1000 }
+}
+
 pub fn Width.distance(self) -> Distance {
+  claim result.square() == @square()
+
   Distance { top: Whole(@thousandths * @thousandths), bottom: Whole(1_000_000) }
 }
 
 // Rounds up a distance that's more than 0, and no more than 16.
 pub fn Width.covering(gap: Distance) -> Width {
+  claim not result.square().is_below(gap.square())
+  claim every less: Width {
+    if less.thousandths == result.thousandths - 1 { less.square().is_below(gap.square()) }
+  }
+
   just_under = gap.top.times(Whole(1_000_000)).minus(Whole(1)).floor_div(gap.bottom)
   :small(square) = just_under else panic("no gap is wider than 16")
   Width { thousandths: square.isqrt() + 1 }

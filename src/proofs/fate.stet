@@ -27,7 +27,7 @@ proof fn listed_corner_reaches(block: Shape, limit: Ideal, point: Ideal) {
   }
 }
 
-proof fn closed_block_has_a_corner(block: Shape) {
+pub proof fn closed_block_has_a_corner(block: Shape) {
   require block.kind is :closed
   claim block.outline.corners.size > 0
 
@@ -50,7 +50,7 @@ spec fn wall_at(axis: Int, mark: Int, sign: Int) -> Ideal {
   }
 }
 
-proof fn point_is_within_extremes(block: Shape, point: Ideal, axis: Int, low: Int, high: Int) {
+pub proof fn point_is_within_extremes(block: Shape, point: Ideal, axis: Int, low: Int, high: Int) {
   require block.kind is :closed, point.w > 0, encloses(block.block.faces, point)
   require box_tree.are_extremes(block.outline.corners, axis, low, high)
   claim box_tree.past(point, axis, low) >= 0 and box_tree.past(point, axis, high + 1) < 0
