@@ -115,14 +115,21 @@ fn check_entry(job: Job, style: Style, crack_width: Width?) -> Outcome {
 
   claim if succeeds and result is not :failed {
     any entry.check(_) returned checked {
-      any report.report_on(described, used, _) returned found {
+      any report.report_on(described, used, width) returned found {
         identical(described, checked)
           and used == style
+          and width == crack_width
           and (any io.save(path, bytes, _) returned _ {
             identical(path, job.cleaned) and bytes == checked.cleaned()
           })
           and any io.save(path, bytes, _) returned _ {
-            identical(path, job.report) and bytes.ends_with(found.details.bytes)
+            identical(path, job.report)
+              and bytes.ends_with(found.details.bytes)
+              and any report.Report.crack_list(listed, asked) returned list {
+                listed == found
+                  and asked == crack_width
+                  and bytes.ends_with(list.bytes + found.details.bytes)
+              }
           }
       }
     }
@@ -162,7 +169,9 @@ fn complain(message: Str) -> Outcome {
 
 fn run(options: Options) -> u8 {
   claim clash_among.calls.size <= 1  // So it sees all of the entries that get checked, together.
-  claim before check_entry(_, style, _) { style.grid == options.grid }
+  claim before check_entry(_, style, width) {
+    style.grid == options.grid and width == options.cracks
+  }
 
   out = options.out.path()
   jobs = options.entries.map(file => job_for(file, out))

@@ -40,6 +40,15 @@ pub fn report_on(entry: Entry, style: Style, crack_width: Width? = none) -> Repo
     has_sections(result.details.bytes, entry, entry.shapes.size, style, rest.bytes)
   }
 
+  // Each crack gets its line, in order, and there are no others.
+  claim if crack_width is some(width) {
+    if cracks_in(entry, style.grid, width) returns found {
+      are_lines_of(result.cracks, entry, found)
+    }
+  } else {
+    result.cracks.is_empty()
+  }
+
   var details = "", counts = Map<Finding, Int>()
   for at, shape in entry.shapes {
     remarks = remarks_on(entry, at, style.grid)
@@ -232,7 +241,15 @@ fn outline_lines(shape: Shape) -> List<Text> {
   lines
 }
 
+spec fn are_lines_of(lines: [Text], entry: Entry, found: [Crack]) -> Bool {
+  lines.size == found.size and every at, crack in found {
+    if crack_line(entry.shapes, crack) returns line { lines[at] == line }
+  }
+}
+
 fn crack_lines(entry: Entry, grid: Grid, width: Width) -> List<Text> {
+  claim if cracks_in(entry, grid, width) returns found { are_lines_of(result, entry, found) }
+
   cracks_in(entry, grid, width).map(crack => crack_line(entry.shapes, crack))
 }
 
@@ -247,11 +264,15 @@ fn crack_line(shapes: [Shape], crack: Crack) -> Text {
 
 // What a saved report has between its grid and its sections.
 pub fn Report.crack_list(self, crack_width: Width?) -> Text {
-  width = crack_width else return ""
-  var text = "crack width: {width}\n"
-  for line in @cracks { text.add("{line}\n") }
+  claim if crack_width is not none {
+    result.bytes.ends_with(@cracks.flat_map(line => line.bytes + "\n".bytes))
+  }
 
-  text
+  width = crack_width else return ""
+  var list = ""
+  for line in @cracks { list.add("{line}\n") }
+
+  "crack width: {width}\n{list}"
 }
 
 const cracks_printed = 5
