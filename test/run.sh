@@ -1,5 +1,5 @@
 #!/bin/sh
-# Runs the built program on the README's example, and on links, which only a real disk has.
+# Runs the built program on the README's examples, and on links, which only a real disk has.
 set -eu
 
 yard="$(dirname "$0")/../examples/yard.map"
@@ -34,6 +34,13 @@ entity 0, block 4 (line 37)
   open-ended: kept, but it needs closing
 REPORT
 sed '11d; 22,28d; 30,35d' "$yard" | diff - results/yard.clean.map
+
+expect_exit 1 "$(dirname "$0")/../examples/ramp.map" --cracks 0.5 --out results
+diff - stdout <<'CRACKS'
+ramp.map: kept 2 of 2 blocks; found 2 off-grid corners, 2 cracks
+  gap of 0.334 near 64 0 21: corner (64, 0, 64/3) of entity 0, block 0 (line 3) misses entity 0, block 1 (line 10)
+  gap of 0.334 near 64 32 21: corner (64, 32, 64/3) of entity 0, block 0 (line 3) misses entity 0, block 1 (line 10)
+CRACKS
 
 # An entry isn't overwritten through a link, whichever way that points.
 cp "$yard" mine.map
