@@ -246,7 +246,6 @@ pub fn BoxTree.near(self, point: Point, reach: Int) -> List<Size> {
 
   // A box overlaps another just when it's around that one turned inside out.
   inside_out = Bounds { low: shifted(cell, Whole(reach)), high: shifted(cell, Whole(-reach)) }
-  prove Bounds { low: cell, high: cell }.fit([point])
   prove every bounds: Bounds {
     if bounds.comes_near(point.ideal(), reach) { bounds.surrounds(inside_out) }
   } by {
@@ -255,7 +254,6 @@ pub fn BoxTree.near(self, point: Point, reach: Int) -> List<Size> {
     } by {
       own = cell[axis].value()
       later_mark_is_less_passed(point.ideal(), axis, own + 1, bounds.low[axis].value() - reach)
-      later_mark_is_less_passed(point.ideal(), axis, bounds.high[axis].value() + 1 + reach, own)
     }
   }
 

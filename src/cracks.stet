@@ -97,7 +97,6 @@ fn first_at_each_point(by_block: [List<Crack>]) -> List<Crack> {
 
   var cracks = List<Crack>(), seen = Set<Point>()
   for block, found in by_block {
-    invariant is_drawn_from(cracks, by_block[..block]) and stands_for_all(cracks, by_block[..block])
     invariant every corner in seen {
       any crack in cracks { crack.corner == corner }
     }
@@ -105,9 +104,6 @@ fn first_at_each_point(by_block: [List<Crack>]) -> List<Crack> {
     for at, crack in found {
       invariant is_drawn_from(cracks, by_block[..block + 1])
       invariant stands_for_all(cracks, by_block[..block]) and stands_for(cracks, found[..at])
-      invariant every corner in seen {
-        any first in cracks { first.corner == corner }
-      }
 
       if seen.has(crack.corner) { continue }
       seen.add(crack.corner)
@@ -222,8 +218,6 @@ fn Scene.is_hidden(self, block: Size, corner: Point) -> Bool {
 
   prove every shape in @entry.shapes {
     if is_strictly_inside(corner.ideal(), shape) { is_in_reach(shape, corner.ideal(), 0) }
-  } by {
-    own_point_is_in_reach(shape, corner.ideal(), 0)
   }
 
   @near(corner, 0).any(other => @hides(other, block, corner))

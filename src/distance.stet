@@ -100,7 +100,6 @@ fn is_beyond(point: Point, plane: Plane, limit: Distance) -> Bool {
     }
   } by {
     plane_is_no_further(plane.ideal(), point.ideal(), other, distance.square())
-    squares_are_ordered(limit.square(), between(point.ideal(), other), distance.square())
   }
 
   limit.is_below(distance)

@@ -103,9 +103,6 @@ pub fn Neighbor.flaw_at(self, corner: Point, grid: Grid, limit: Distance) -> Fla
     }
   } by {
     distance.limit_is_below_all(@planes, corner.ideal(), gap, limit)
-    if found is some(own) {
-      distance.distance_is_unique(@planes, corner.ideal(), gap, own)
-    }
   }
 
   :gap(try found)

@@ -1,4 +1,4 @@
-"""Plain geometry in Python's fractions, for the scripts. A block is a list of three-point faces."""
+"""Plain geometry in fractions, for the scripts. A block is a list of three-point faces."""
 import itertools
 from fractions import Fraction
 

@@ -43,14 +43,6 @@ spec fn is_in_reach(block: Shape, point: Ideal, reach: Int) -> Bool {
   }
 }
 
-proof fn own_point_is_in_reach(block: Shape, point: Ideal, reach: Int) {
-  require point.w > 0, is_inside(point, planes_of(block.needed))
-  claim is_in_reach(block, point, reach)
-
-  prove between(point, point).top == 0 and between(point, point).bottom > 0
-  prove are_within(point, point, reach)
-}
-
 proof fn flaw_is_in_reach(
   block: Shape,
   point: Ideal,
@@ -74,8 +66,6 @@ proof fn flaw_is_in_reach(
     } by {
       squares_are_ordered(far, gap.square(), between(point, near))
     }
-  } else {
-    own_point_is_in_reach(block, point, reach)
   }
 }
 
@@ -90,10 +80,8 @@ proof fn each_axis_is_within(point: Ideal, near: Ideal, reach: Int, axis: Int, m
   step = past(near, axis, 0) * point.w - past(point, axis, 0) * near.w
   most = reach * point.w * near.w
   prove step * step <= between(point, near).top
-  prove between(point, near).top <= most * most and most >= 0
   smaller_square_has_smaller_root(step, most)
   prove past(point, axis, mark - reach) * near.w == past(near, axis, mark) * point.w - step + most
-  prove past(point, axis, mark + reach) * near.w == past(near, axis, mark) * point.w - step - most
 }
 
 proof fn smaller_square_has_smaller_root(root: Int, most: Int) {
@@ -127,23 +115,6 @@ proof fn narrower_limit_is_within(limit: Distance, width: Width) {
   require not width.square().is_below(limit.square())
   claim every flaw: Flaw {
     if flaw.is_within(limit.square()) { flaw.is_within(width.square()) }
-  } by {
-    if flaw is :gap(gap) {
-      squares_are_ordered(width.square(), limit.square(), gap.square())
-    }
-  }
-}
-
-proof fn flaws_are_ordered(first: Flaw, middle: Flaw, last: Flaw) {
-  claim if first.outranks(last) {
-    not last.outranks(first) and (first.outranks(middle) or middle.outranks(last))
-  }
-
-  if first is :gap(low) and last is :gap(high) {
-    squares_are_ordered(low.square(), low.square(), high.square())
-    if middle is :gap(gap) {
-      squares_are_ordered(low.square(), gap.square(), high.square())
-    }
   }
 }
 
@@ -153,13 +124,6 @@ proof fn ranks_are_ordered(one: Crack, other: Crack) {
     if rival.outranks(if one.outranks(other) { one } else { other }) {
       rival.outranks(one) and rival.outranks(other)
     }
-  } by {
-    flaws_are_ordered(rival.flaw, one.flaw, other.flaw)
-    flaws_are_ordered(rival.flaw, other.flaw, one.flaw)
-    flaws_are_ordered(one.flaw, rival.flaw, other.flaw)
-    flaws_are_ordered(one.flaw, other.flaw, rival.flaw)
-    flaws_are_ordered(other.flaw, rival.flaw, one.flaw)
-    flaws_are_ordered(other.flaw, one.flaw, rival.flaw)
   }
 }
 
@@ -168,17 +132,10 @@ proof fn best_gap_stays_best(entry: Entry, grid: Grid, narrow: Width, wide: Widt
   require crack.flaw is :gap(_), crack.is_best(entry, grid, narrow)
   claim crack.is_best(entry, grid, wide)
 
-  prove not wide.square().is_below(narrow.square())
-
   if crack.flaw is :gap(own) {
     squares_are_ordered(wide.square(), narrow.square(), own.square())
     prove every rival: Crack {
       if rival.outranks(crack) { rival.flaw.is_within(narrow.square()) }
-    } by {
-      flaws_are_ordered(rival.flaw, rival.flaw, crack.flaw)
-      if rival.flaw is :gap(gap) {
-        squares_are_ordered(narrow.square(), own.square(), gap.square())
-      }
     }
   }
 }

@@ -8,10 +8,6 @@ pub proof fn squares_are_ordered(low: Square, middle: Square, high: Square) {
   claim if low.is_below(high) {
     not high.is_below(low) and (low.is_below(middle) or middle.is_below(high))
   }
-
-  prove middle.bottom * (high.top * low.bottom - low.top * high.bottom)
-    == high.bottom * (middle.top * low.bottom - low.top * middle.bottom)
-      + low.bottom * (high.top * middle.bottom - middle.top * high.bottom)
 }
 
 // A plane and a point as they're seen from `origin`.
@@ -66,7 +62,6 @@ proof fn point_behind_is_no_nearer(near: Ideal, far: Ideal) {
   claim near.inner(near) * far.w * far.w <= far.inner(far) * near.w * near.w
 
   step = near.blend(far.w, far, -near.w)
-  nearest.square_is_not_negative(step)
   prove far.inner(far) * near.w * near.w - near.inner(near) * far.w * far.w
     == step.inner(step) - 2 * far.w * tangent_at(near).dot(far)
 }
@@ -87,8 +82,6 @@ proof fn nearest_gives_distance(
   prove every plane: Ideal { plane.dot(near) == moved_plane(point, plane).dot(step) }
   prove near.w > 0 and is_inside(near, planes)
   prove between(point, near).top == point.w * point.w * distance.top.value()
-  prove between(point, near).bottom == point.w * point.w * distance.bottom.value()
-  prove not distance.square().is_below(between(point, near))
   prove every other: Ideal {
     if other.w > 0 and is_inside(other, planes) {
       not between(point, other).is_below(distance.square())
@@ -124,8 +117,6 @@ pub proof fn limit_is_below_all(
     }
   } by {
     moving_keeps_distance(point, other)
-    squares_are_ordered(limit.square(), between(point, other), distance.square())
-    squares_are_ordered(limit.square(), distance.square(), between(point, other))
   }
 }
 
@@ -140,19 +131,9 @@ proof fn plane_is_no_further(plane: Ideal, point: Ideal, inside: Ideal, to_plane
   moving_keeps_sides(point, plane, inside)
   moving_keeps_distance(point, inside)
   prove moved_plane(point, plane).dot(step) == plane.inner(step) + drop
-  prove 0 < drop <= -plane.inner(step)
   prove drop * drop <= plane.inner(step) * plane.inner(step)
-  nearest.square_is_not_negative(plane.cross(step))
   prove plane.cross(step).inner(plane.cross(step))
     == plane.inner(plane) * step.inner(step) - plane.inner(step) * plane.inner(step)
-  prove point.w * point.w * (plane.inner(plane) * step.inner(step) - drop * drop) >= 0
-}
-
-pub proof fn distance_is_unique(planes: [Plane], point: Ideal, one: Distance, other: Distance) {
-  require point.w > 0, is_distance(planes, point, one), is_distance(planes, point, other)
-  claim not one.square().is_below(other.square())
-
-  limit_is_below_all(planes, point, other, one)
 }
 
 pub proof fn order_changes_no_distance(planes: [Plane], others: [Plane], point: Ideal) {

@@ -36,14 +36,6 @@ proof fn point_slides_to_wall(
   prove every i in 0..traces.size { traces[i].ideal().dot(slid(wall, outside, inside)) <= 0 } by {
     search.sliding_keeps_side(wall, normal, planes[i], outside, inside)
   }
-
-  space.dot_of_blend(
-    outside,
-    -wall.ideal().dot(inside),
-    inside,
-    wall.ideal().dot(outside),
-    wall.ideal(),
-  )
 }
 
 proof fn solid_reaches_wall(
@@ -60,7 +52,6 @@ proof fn solid_reaches_wall(
   claim wall.ideal().dot(normal.ideal()) > 0 and has_points(traces)
 
   prove not normal.ideal().is_zero()
-  prove wall.ideal().dot(normal.ideal()) > 0
 
   point_slides_to_wall(planes, traces, wall, normal, outside, inside)
 }
@@ -76,11 +67,9 @@ proof fn lifting_keeps_behind(wall: Plane, normal: Vector, found: Ideal, other: 
   prove wall.ideal().dot(found) == offset * found.w
   prove n.inner(n) == size and n.inner(found) == 0
   prove n.inner(other) == -offset * other.w
-  prove point.w == size * found.w
   square_of_blend(n, -wall.ideal().dot(found), found, size)
   prove point.inner(other) == size * found.inner(other) - wall.ideal().dot(found) * n.inner(other)
   height_over_tangent(point, other)
-  height_over_tangent(found, other)
   prove tangent_at(point).dot(other) == size * size * tangent_at(found).dot(other)
 }
 
@@ -89,7 +78,6 @@ proof fn only_one_is_behind(near: Ideal, far: Ideal) {
   claim tangent_at(far).dot(near) >= 0
 
   step = near.blend(far.w, far, -near.w)
-  square_is_not_negative(step)
   prove step.inner(step) == far.w * tangent_at(near).dot(far) + near.w * tangent_at(far).dot(near)
 }
 
@@ -110,7 +98,6 @@ proof fn nearest_is_on_wall(
 
   (n, point) = (normal.ideal(), lifted(wall, normal, found))
   search.answer_on_wall_lifts(planes, traces, wall, normal, wall, found)
-  prove point.w > 0
   only_one_is_behind(before, point)
 
   // The traces' solid goes on forever both ways along the normal.
@@ -124,13 +111,12 @@ proof fn nearest_is_on_wall(
       wall.ideal().dot(n),
       n,
     )
-    space.dot_of_scaled(n, -1, traces[i].ideal())
   }
 
   prove holds(traces, n) and holds(traces, n.scaled(-1))
   space.dot_of_scaled(n, -1, tangent_at(found))
   height_over_tangent(found, n)
-  prove found.inner(n) == 0
+  prove found.inner(n) == 0  // So its nearest point is square to the normal.
   prove every other: Ideal {
     if holds(planes, other) and wall.ideal().dot(other) <= 0 { tangent_at(point).dot(other) <= 0 }
   } by {
