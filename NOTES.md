@@ -25,6 +25,9 @@ None.
 9. Every listed crack is real, and no point that makes one is left out of the report, judged in
    exact fractions however large the coordinates.
 10. Asking for cracks changes no cleaned level, and no block's section of a report.
+11. For an entry that's checked, the cleaned level's bytes, the report and the printed lines are the
+    same with `--keep-names` as without it.
+12. With `--keep-names`, no cleaned level from an earlier run is left beside that entry's new report.
 
 ## Other rules
 - An entry is in Quake's text `.map` format, which includes the Valve 220 and Quake II forms of a
@@ -81,6 +84,18 @@ None.
 - Cleaning may join two lines. Where a value that ends in a backslash then shares its line with a
   stray quote, the cleaned level can't be checked again. No line break is added for that.
 - `--corners` lists a face's corners clockwise, as seen from outside.
+
+### Keeping names
+- With `--keep-names`, the cleaned level has the entry's exact file name, and an earlier run's
+  `NAME.clean.map` is removed. An entry that isn't checked loses its old level under either name.
+- Whatever file the output folder has under either name is taken for the entry's old level, unless
+  this run saved it. So `a.map` and `a.clean.map` both get their levels when they're checked
+  together, in either order.
+- The `NAME.clean.map` that would be removed counts as one of the entry's results. So nothing is
+  checked if it's an entry, and if it's out of reach, the other two are left alone as well.
+- Nothing is checked if one entry's level would have the name of another's report, apart from case,
+  as with `a.report.txt` and `a.map`.
+- Without the option, a level that was saved under its entry's own name is left alone.
 
 ### Cracks
 - The WIDTH of `--cracks` is digits, with perhaps a point and one to three more digits, from 0.001
