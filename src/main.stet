@@ -30,6 +30,7 @@ data Options {
   grid: shape.Grid = 1,  // the distance between grid points
   corners: Bool,         // list every block's corners and faces too
   cracks: Width?,        // list the corners that make seams, or gaps up to this wide
+  keep_names: Bool,      // give each cleaned level its entry's own name, and remove NAME.clean.map
 }
 
 type Entries = List<cli.File> where it.size > 0, "needs at least one file"
@@ -45,10 +46,20 @@ table Outcome  | exit_code: u8 {
   failed       | 2
 }
 
-data Job { source: Path, file_name: Text, report: Path, cleaned: Path }
+data Job {
+  source: Path,
+  file_name: Text,
+  report: Path,
+  cleaned: Path,
+  leftover: Path? = none,  // NAME.clean.map, if the cleaned level keeps the entry's name instead
+}
 
 spec fn Job.has_result(self, path: Path) -> Bool {
   identical(path, @report) or identical(path, @cleaned)
+}
+
+spec fn Job.has_leftover(self, path: Path) -> Bool {
+  @leftover is some(leftover) and identical(path, leftover)
 }
 
 fn file_name_of(file: cli.File) -> Text {
@@ -61,10 +72,14 @@ fn stem_of(file_name: Str) -> Str {
   if extension is some(letters) and letters.equals_no_case_ascii("map") { stem } else { file_name }
 }
 
-fn job_for(file: cli.File, out: Path) -> Job {
+fn job_for(file: cli.File, out: Path, keeps_name: Bool) -> Job {
   file_name = file_name_of(file)
   (report, cleaned) = ("{stem_of(file_name)}.report.txt", "{stem_of(file_name)}.clean.map")
-  Job { source: file.path(), file_name, report: "{out}/{report}", cleaned: "{out}/{cleaned}" }
+  job = Job { source: file.path(), file_name, report: "{out}/{report}", cleaned: "{out}/{cleaned}" }
+
+  // A path such as `entries/` has no name to keep, but still gets its report.
+  if not keeps_name or file_name is "" | "." | ".." { return job }
+  Job { ..job, cleaned: "{out}/{file_name}", leftover: job.cleaned }
 }
 
 data FileId { device: Int, inode: Int }
@@ -89,7 +104,8 @@ fn clash_among(jobs: [Job]) -> Text? {
   }
 
   var outputs = Set<FileId>()
-  for path in jobs.flat_map(job => [job.report, job.cleaned]) {
+  leftovers = jobs.filter_map(job => job.leftover)
+  for path in jobs.flat_map(job => [job.report, job.cleaned]) + leftovers {
     if file_at(path) is some(file) { outputs.add(file) }
   }
 
@@ -105,7 +121,7 @@ fn clash_among(jobs: [Job]) -> Text? {
 // The report is saved last, after the old one is removed. So if there's a report, the cleaned level
 // beside it is the one that it describes.
 fn check_entry(job: Job, style: Style, crack_width: Width?) -> Outcome {
-  claim before io.remove(path, _) { job.has_result(path) }
+  claim before io.remove(path, _) { job.has_result(path) or job.has_leftover(path) }
   claim before io.save(path, _, _) { job.has_result(path) }
 
   // The level that's saved is the entry's, and is cleaned just as the report says.
@@ -138,8 +154,11 @@ fn check_entry(job: Job, style: Style, crack_width: Width?) -> Outcome {
   // The search for clashes couldn't see a result that's out of reach, so this entry stops here.
   _ = io.stat(job.report)
   _ = io.stat(job.cleaned)
+  if job.leftover is some(path) { _ = io.stat(path) }
 
   io.remove(job.report)
+  if job.leftover is some(path) { io.remove(path) }
+
   text = io.read(job.source) catch e { return refuse(job, e.unquoted()) }
   checked = entry.check(text) catch e {
     return refuse(job, "{job.source.display()}: line {e.line}: {e.mistake.message}")
@@ -174,7 +193,7 @@ fn run(options: Options) -> u8 {
   }
 
   out = options.out.path()
-  jobs = options.entries.map(file => job_for(file, out))
+  jobs = options.entries.map(file => job_for(file, out, options.keep_names))
   io.make_folders(out)
   _lock = io.lock("{out}/")  // Two runs at once could pair one's report with the other's level.
   if clash_among(jobs) is some(clash) { return complain(clash).exit_code }

@@ -509,3 +509,111 @@ test "whatever fails, a report is never beside a level that it doesn't describe"
     }
   })
 }
+
+// The names in a folder, in order.
+fn names_in(folder: Str) -> List<Text> { io.list_names("./{folder}") }
+
+test "a cleaned level keeps its entry's exact name, and replaces the earlier ones" with scenarios {
+  (name, stem) = each(("start.map", "start"), ("E1M1.MAP", "E1M1"), ("arena", "arena"))
+  with_tool(() => {
+    write_file("entries/{name}", world([crate(), crate()]))
+    for earlier in ["pack/{name}", "pack/{stem}.clean.map"] { write_file(earlier, sound()) }
+    stdout = "{name}: kept 1 of 2 blocks; found 1 duplicate block\n"
+    expect run_command("--keep-names entries/{name} --out pack")
+      == CommandResult { exit_code: 1, stdout }
+    expect names_in("pack") == ["{name}", "{stem}.report.txt"]
+    expect read_file("pack/{name}") == world([crate()])
+    expect run_command("pack/{name} --out again")
+      == CommandResult { stdout: "{name}: kept 1 of 1 block; found no problems\n" }
+  })
+}
+
+test "keeping names changes no level, report or printed line" with scenarios {
+  options = each("", "--cracks 0.5 --corners", "--grid 16 --cracks 1")
+  with_tool(() => {
+    write_file("entries/E1M1.MAP", world([ramp_lines(), wall(21)]))
+    write_file("arena", world([cube_lines(0, 128), cube_lines(8, 24)]))
+    usual = run_command("entries/E1M1.MAP arena --out usual {options}")
+    expect usual.exit_code == 1
+    expect usual.stdout.ends_with("arena: kept 1 of 2 blocks; found 1 buried block\n")
+    expect run_command("entries/E1M1.MAP arena --out pack --keep-names {options}") == usual
+    expect names_in("pack") == ["E1M1.MAP", "E1M1.report.txt", "arena", "arena.report.txt"]
+    for (name, stem) in [("E1M1.MAP", "E1M1"), ("arena", "arena")] {
+      expect read_file("pack/{name}") == read_file("usual/{stem}.clean.map")
+      expect read_file("pack/{stem}.report.txt") == read_file("usual/{stem}.report.txt")
+    }
+  })
+}
+
+test "a bad entry loses its old level under either name" with scenarios {
+  (source, why) = each(
+    ("resent/sound.map", "line 4: a coordinate isn't a whole number"),
+    ("lost/sound.map", "no such file or folder"),
+  )
+  with_tool(() => {
+    write_file("resent/sound.map", sound().replace("( 8 0 0 )", "( 8.5 0 0 )"))
+    _ = run_command("sound.map -o pack --keep-names")
+    _ = run_command("sound.map -o pack")
+    expect run_command("{source} -o pack --keep-names")
+      == CommandResult { exit_code: 2, stderr: "brushcheck: {source}: {why}\n" }
+    expect names_in("pack") == ["sound.report.txt"]
+    expect read_file("pack/sound.report.txt") == "not checked: {source}: {why}\n"
+  })
+}
+
+test "a path with no name to keep gets its usual report" with scenarios {
+  name = each("", ".", "..")
+  with_tool(() => {
+    expect run_command("in/{name} -o pack --keep-names") == run_command("in/{name} -o usual")
+    expect read_file("pack/{name}.report.txt") == "not checked: in/{name}: it's a folder\n"
+  })
+}
+
+test "without the option, a level under its entry's name is left alone" with scenarios {
+  resent = each(doubled(), "\{")
+  with_tool(() => {
+    write_file("pack/sound.map", world([crate()]))
+    write_file("sound.map", resent)
+    _ = run_command("sound.map -o pack")
+    expect read_file("pack/sound.map") == world([crate()])
+  })
+}
+
+test "keeping names never overwrites or removes an entry" with scenarios {
+  (name, text) = (each("start.map", "sound.clean.map"), each(doubled(), "\{"))
+  with_tool(() => {
+    write_file("pack/{name}", text)
+    stderr = "brushcheck: pack/{name} would be overwritten, so choose another --out\n"
+    expect run_command("sound.map pack/{name} -o ./pack --keep-names")
+      == CommandResult { exit_code: 2, stderr }
+    expect names_in("pack") == [name]
+    expect read_file("pack/{name}") == text
+  })
+}
+
+test "a run that keeps names takes turns with one that doesn't" with scenarios {
+  with_tool(() => {
+    write_file("in/sound.map", world([crate(), crate()]))
+    check_concurrent("sound.map -o pack", "in/sound.map -o pack --keep-names")
+  })
+}
+
+test "whatever fails, keeping names leaves no earlier level beside a new report" with scenarios {
+  with_tool(() => {
+    _ = run_command("sound.map -o pack --keep-names")
+    _ = run_command("sound.map -o pack")
+    write_file("sound.map", world([crate(), crate()]))
+    old_report = read_file("pack/sound.report.txt")
+    simulate(() => { _ = run_command("sound.map -o pack --keep-names") })
+    if read_file("pack/sound.report.txt") is some(text) {
+      levels = (read_file("pack/sound.map"), read_file("pack/sound.clean.map"))
+      if text == old_report {
+        expect levels.0 == sound() and levels.1 == sound()
+      } else if text.starts_with("not checked") {
+        expect levels is (none, none)
+      } else {
+        expect levels.0 == world([crate()]) and levels.1 is none
+      }
+    }
+  })
+}

@@ -74,6 +74,18 @@ ln -s ../mine.map hidden/yard.report.txt
 expect_exit 2 "$yard" hidden/yard.report.txt --out hidden
 cmp hidden/yard.report.txt "$yard"
 
+# With --keep-names, an entry isn't removed as another's leftover, whichever way a link points.
+mkdir kept
+cp "$yard" kept/yard.clean.map
+ln -s kept/yard.clean.map second.map
+expect_exit 2 "$yard" second.map --out kept --keep-names
+cmp second.map "$yard"
+
+ln -sf ../mine.map kept/yard.clean.map
+expect_exit 2 "$yard" kept/yard.clean.map --out kept --keep-names
+cmp kept/yard.clean.map "$yard"
+[ "$(ls kept)" = yard.clean.map ]
+
 # An entry that's reached through a link inside the output folder is denied. Another folder works.
 mkdir contest elsewhere
 cp "$yard" elsewhere/a.map
