@@ -16,7 +16,7 @@ claim never uses files except [io.make_folders, io.lock, io.stat, io.read, io.sa
 claim never uses io.save except [check_entry]
 claim never uses io.remove except [check_entry]
 
-claim before check_entry(job, _, _) {
+claim before check_entry(job, _, _, _) {
   any clash_among(jobs) returned none {
     any cleared in jobs { identical(cleared, job) }
   }
@@ -91,6 +91,11 @@ fn file_at(path: Path) -> FileId? {
   found.map(file => FileId { device: file.device, inode: file.inode })
 }
 
+// This goes by the file and not its name, since only some disks tell upper case from lower.
+fn is_among(path: Path, files: Set<FileId>) -> Bool {
+  file_at(path) is some(file) and files.has(file)
+}
+
 // Says why the run would write over an entry, or over another entry's results, if it would.
 fn clash_among(jobs: [Job]) -> Text? {
   // Some disks don't tell upper case from lower. The slashes keep the key from being trimmed.
@@ -119,8 +124,8 @@ fn clash_among(jobs: [Job]) -> Text? {
 }
 
 // The report is saved last, after the old one is removed. So if there's a report, the cleaned level
-// beside it is the one that it describes.
-fn check_entry(job: Job, style: Style, crack_width: Width?) -> Outcome {
+// beside it is the one that it describes. `saved` holds the levels that this run has saved so far.
+fn check_entry(job: Job, style: Style, crack_width: Width?, edit saved: Set<FileId>) -> Outcome {
   claim before io.remove(path, _) { job.has_result(path) or job.has_leftover(path) }
   claim before io.save(path, _, _) { job.has_result(path) }
 
@@ -157,7 +162,9 @@ fn check_entry(job: Job, style: Style, crack_width: Width?) -> Outcome {
   if job.leftover is some(path) { _ = io.stat(path) }
 
   io.remove(job.report)
-  if job.leftover is some(path) { io.remove(path) }
+
+  // The leftover of `a.map` has the same name as the new level of an entry `a.clean.map`.
+  if job.leftover is some(path) and not is_among(path, saved) { io.remove(path) }
 
   text = io.read(job.source) catch e { return refuse(job, e.unquoted()) }
   checked = entry.check(text) catch e {
@@ -167,6 +174,8 @@ fn check_entry(job: Job, style: Style, crack_width: Width?) -> Outcome {
   found = report.report_on(checked, style, crack_width)
   headline = "{printf.replace_control_chars(job.file_name)}: {found.summary}"
   io.save(job.cleaned, checked.cleaned())
+  if file_at(job.cleaned) is some(file) { saved.add(file) }
+
   body = found.crack_list(crack_width) + found.details
   io.save(job.report, "{headline}\ngrid: {style.grid}\n{body}")
   Console.print(headline)
@@ -188,7 +197,7 @@ fn complain(message: Str) -> Outcome {
 
 fn run(options: Options) -> u8 {
   claim clash_among.calls.size <= 1  // So it sees all of the entries that get checked, together.
-  claim before check_entry(_, style, width) {
+  claim before check_entry(_, style, width, _) {
     style.grid == options.grid and width == options.cracks
   }
 
@@ -199,9 +208,9 @@ fn run(options: Options) -> u8 {
   if clash_among(jobs) is some(clash) { return complain(clash).exit_code }
 
   style = Style { grid: options.grid, lists_corners: options.corners }
-  var exit_code: u8 = 0
+  var exit_code: u8 = 0, saved = Set<FileId>()
   for job in jobs {
-    outcome = check_entry(job, style, options.cracks) catch e { complain(e.unquoted()) }
+    outcome = check_entry(job, style, options.cracks, edit saved) catch e { complain(e.unquoted()) }
     exit_code = max(exit_code, outcome.exit_code)
   }
 

@@ -591,6 +591,31 @@ test "keeping names never overwrites or removes an entry" with scenarios {
   })
 }
 
+test "one entry's new level isn't removed as another's leftover" with scenarios {
+  name = each("sound.clean.map", "SOUND.Clean.MAP")
+  entries = each("sound.map in/{name}", "in/{name} sound.map")
+  with_tool(() => {
+    _ = run_command("sound.map -o pack")
+    write_file("in/{name}", world([crate()]))
+    expect run_command("{entries} -o pack --keep-names") == run_command("{entries} -o usual")
+    levels = names_in("pack").filter(found => not found.ends_with(".report.txt"))
+    expect levels == [name, "sound.map"]
+    expect read_file("pack/{name}") == world([crate()])
+    expect read_file("pack/sound.map") == sound()
+  })
+}
+
+test "a leftover goes if the entry that shares its name saves no level" with scenarios {
+  with_tool(() => {
+    _ = run_command("sound.map -o pack")
+    write_file("in/sound.clean.map", world([crate()]))
+    forbid("pack/sound.clean.report.txt")
+    expect run_command("in/sound.clean.map sound.map -o pack --keep-names").exit_code == 2
+    expect read_file("pack/sound.map") == sound()
+    expect read_file("pack/sound.clean.map") is none
+  })
+}
+
 test "a run that keeps names takes turns with one that doesn't" with scenarios {
   with_tool(() => {
     write_file("in/sound.map", world([crate(), crate()]))
