@@ -54,6 +54,8 @@ data Job {
   leftover: Path? = none,  // NAME.clean.map, if the cleaned level keeps the entry's name instead
 }
 
+fn Job.keeps_name(self) -> Bool { @leftover is not none }
+
 spec fn Job.has_result(self, path: Path) -> Bool {
   identical(path, @report) or identical(path, @cleaned)
 }
@@ -72,9 +74,11 @@ fn stem_of(file_name: Str) -> Str {
   if extension is some(letters) and letters.equals_no_case_ascii("map") { stem } else { file_name }
 }
 
+fn report_name_of(file_name: Str) -> Text { "{stem_of(file_name)}.report.txt" }
+
 fn job_for(file: cli.File, out: Path, keeps_name: Bool) -> Job {
   file_name = file_name_of(file)
-  (report, cleaned) = ("{stem_of(file_name)}.report.txt", "{stem_of(file_name)}.clean.map")
+  (report, cleaned) = (report_name_of(file_name), "{stem_of(file_name)}.clean.map")
   job = Job { source: file.path(), file_name, report: "{out}/{report}", cleaned: "{out}/{cleaned}" }
 
   // A path such as `entries/` has no name to keep, but still gets its report.
@@ -96,15 +100,24 @@ fn is_among(path: Path, files: Set<FileId>) -> Bool {
   file_at(path) is some(file) and files.has(file)
 }
 
+// Some disks don't tell upper case from lower. The slashes keep the key from being trimmed.
+fn key_of(name: Str) -> Text { unicode.name_key("/{name}/") }
+
 // Says why the run would write over an entry, or over another entry's results, if it would.
 fn clash_among(jobs: [Job]) -> Text? {
-  // Some disks don't tell upper case from lower. The slashes keep the key from being trimmed.
   var taken = Map<Text, Size>()
   for at, job in jobs {
-    first = taken.get_or_insert(unicode.name_key("/{stem_of(job.file_name)}/"), at)
+    first = taken.get_or_insert(key_of(report_name_of(job.file_name)), at)
     if first != at {
       both = "{jobs[first].source.display()} and {job.source.display()}"
       return "{both} would share a report, so rename one"
+    }
+  }
+
+  for job in jobs {
+    if job.keeps_name() and taken.get(key_of(job.file_name)) is some(at) {
+      other = jobs[at].source.display()
+      return "{job.source.display()} has the name of the report on {other}, so rename one"
     }
   }
 

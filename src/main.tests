@@ -616,6 +616,18 @@ test "a leftover goes if the entry that shares its name saves no level" with sce
   })
 }
 
+test "an entry can't keep the name of another's report" with scenarios {
+  name = each("sound.report.txt", "Sound.Report.TXT")
+  entries = each("sound.map in/{name}", "in/{name} sound.map")
+  with_tool(() => {
+    write_file("in/{name}", sound())
+    stderr = "brushcheck: in/{name} has the name of the report on sound.map, so rename one\n"
+    expect run_command("{entries} -o pack --keep-names") == CommandResult { exit_code: 2, stderr }
+    expect names_in("pack").is_empty()
+    expect run_command("{entries} -o pack").exit_code == 0
+  })
+}
+
 test "a run that keeps names takes turns with one that doesn't" with scenarios {
   with_tool(() => {
     write_file("in/sound.map", world([crate(), crate()]))
