@@ -10,8 +10,8 @@ import ./report { Style }
 import ./shape
 import ./width { Width }
 
-// Only `check_entry` saves or removes a file, and only one of the results that `clash_among` has
-// found to be no entry.
+// Only `check_entry` saves or removes a file, and only a result or a leftover that `clash_among`
+// has found to be no entry.
 claim never uses files except [io.make_folders, io.lock, io.stat, io.read, io.save, io.remove]
 claim never uses io.save except [check_entry]
 claim never uses io.remove except [check_entry]
@@ -142,6 +142,17 @@ fn check_entry(job: Job, style: Style, crack_width: Width?, edit saved: Set<File
   claim before io.remove(path, _) { job.has_result(path) or job.has_leftover(path) }
   claim before io.save(path, _, _) { job.has_result(path) }
 
+  // No earlier level is left beside the new report, under either name.
+  claim before io.save(_, _, _) {
+    job.leftover is none
+      or (any io.remove(path, _) returned _ { job.has_leftover(path) })
+      or any is_among(path, files) returned true { job.has_leftover(path) and files == old saved }
+  }
+
+  claim if succeeds and result is :failed {
+    any io.remove(path, _) returned _ { identical(path, job.cleaned) }
+  }
+
   // The level that's saved is the entry's, and is cleaned just as the report says.
   claim before entry.check(text) {
     any io.read(path, _) returned bytes { identical(path, job.source) and bytes == text }
@@ -213,6 +224,8 @@ fn run(options: Options) -> u8 {
   claim before check_entry(_, style, width, _) {
     style.grid == options.grid and width == options.cracks
   }
+
+  claim before check_entry(job, _, _, _) { options.keep_names or job.leftover is none }
 
   out = options.out.path()
   jobs = options.entries.map(file => job_for(file, out, options.keep_names))
