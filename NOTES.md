@@ -27,7 +27,8 @@ None.
 10. Asking for cracks changes no cleaned level, and no block's section of a report.
 11. For an entry that's checked, the cleaned level's bytes, the report and the printed lines are the
     same with `--keep-names` as without it.
-12. With `--keep-names`, no cleaned level from an earlier run is left beside that entry's new report.
+12. With `--keep-names`, no cleaned level from an earlier run is left beside that entry's new
+    report.
 
 ## Other rules
 - An entry is in Quake's text `.map` format, which includes the Valve 220 and Quake II forms of a

@@ -35,6 +35,12 @@ entity 0, block 4 (line 37)
 REPORT
 sed '11d; 22,28d; 30,35d' "$yard" | diff - results/yard.clean.map
 
+cp -R results pack
+expect_exit 1 "$yard" --keep-names --out pack
+cmp pack/yard.map results/yard.clean.map
+cmp pack/yard.report.txt results/yard.report.txt
+[ ! -e pack/yard.clean.map ]
+
 expect_exit 1 "$(dirname "$0")/../examples/ramp.map" --cracks 0.5 --out results
 diff - stdout <<'CRACKS'
 ramp.map: kept 2 of 2 blocks; found 2 off-grid corners, 2 cracks
