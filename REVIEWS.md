@@ -83,3 +83,73 @@ Each of these was seen, and could hurt. Most are deliberate. The worst come firs
   10,000 entities stacked on one off-grid spot were slow, at over 70 s with `--cracks` (3,000 took
   6 s). No real entry is likely to have that.
 - Not tried: a disk that ignores case, and a user who lacks permissions.
+
+## 2027-01-07, a second review, at 2a0d91b
+
+This one looked where the first didn't, and found one small bug. None was found in the cracks, the
+geometry or the cleaning. The first review's bug is still there.
+
+### Bug: an output folder whose path ends in `/.` is refused
+
+    mkdir results
+    tmp/main examples/yard.map --out results/.
+
+**Right answer:** the yard is checked, and its two files are saved in `results`. That's an ordinary
+name for the folder, as a script's `"$contest/$round"` gives when the round is `.`. No limit rules it
+out, and `.`, `results/./` and `results/..` all work.
+
+**What it did:** it checked nothing, and exited with 2. The message names neither the option nor the
+path:
+
+    brushcheck: (an invalid path, such as one with a name that's empty, . or .., or contains a slash): the path or the operation is invalid
+
+It's the same for `./.` and `../.`. Nothing is lost.
+
+### For the owner to decide
+
+Each of these was seen. The worst come first.
+
+1. **A missing quote can pass an entry with its blocks unread, with ordinary line endings too.** The
+   first review's case needed old Mac ones and a backslash. This gives "kept 0 of 0 blocks; found no
+   problems" and exit code 0, though the ramp has two off-grid corners:
+
+       sed -e '2a "message" "My yard' -e '17a // the step is 5"' examples/ramp.map > slip.map
+
+   Neither NOTES.md nor README.md says that a value may run over line feeds. Should it?
+2. **A damaged file can pass as sound.** Overwrite lines 11 to 42 of `examples/yard.map` with zero
+   bytes, as a broken download might. That gives "kept 1 of 1 block; found no problems" and exit code
+   0, with four of its five blocks gone. NOTES.md counts those bytes as white space.
+3. **Invisible blocks hide cracks unless they have one of the four listed names.** A world block from
+   (60, -8, 16) to (70, 40, 30) hides both cracks of `examples/ramp.map` if it's of `playerclip`,
+   `e1u1/clip_mon`, `hintskip`, `origin` or `AAATRIGGER`. One of `clip` doesn't. That's the rule.
+4. **A block that can be seen may go as buried.** A panel that's flush with its wall, and has the
+   wall's texture turned and scaled, is removed, so the wall's look changes. A `hint` block inside
+   another goes too, though it's only there for its planes. NOTES.md allows both.
+5. **A face with no texture is misread, and not refused.** Its first number is taken for the texture.
+   So of two blocks whose faces end in `) 0 0 0 1 1 32 0 0` and `) 0 0 0 1 1 1 0 0`, the solid one
+   is removed as identical to the water.
+6. **Three unlikely shapes of level are slow.**
+   - A stack of 150 by 150 beams, each 4096 by 8 by 8, took 96 s with `--grid 16 --cracks 16` when
+     they were shuffled, and 1.7 s in rows. For 100 by 100 it was 16 s and 0.8 s.
+   - 10,000 rocks buried in one boulder took 12 s if that had about 320 faces, and 44 s with 1,000.
+   - A cylinder with no ends took 1.3 s for 500 sides and 11 s for 1,000. That's the cube of its
+     faces, where README.md says the square.
+7. **A coordinate written as `1e+06` is refused with "isn't a whole number",** though it is one.
+
+### What was tried
+
+- 2,000 drawn levels against a new model of the report, in Python's fractions. They had 14,068
+  cracks, 1,071 of them seams, with odd grids, widths from 0.001 to 16, mixed and nearly see-through
+  textures, several doors, repeated `classname` keys and omitted layers. Every line, reason, count,
+  printed line and exit code agreed. They had no open-ended blocks, and `--corners` was off.
+- The edges of each option, repeated options, and about 25 spellings of the output folder.
+- 805 names of entries, with and without `--keep-names`, with each byte at the start, in the middle
+  and at the end. Only those that are too long failed, as NOTES.md says.
+- Absolute links, and an output folder that's itself a link. No entry was overwritten. Also folders,
+  pipes and hard links in a result's place, and a limit on a file's size.
+- A run that's killed while saving, whose hidden file the next run removed. And 3,000 entries in one
+  run, with only 64 open files allowed.
+- UTF-16, Shift JIS, a DOS end-of-file mark, mixed line endings, and flags spelled in several ways.
+- 10,000 rocks in a heap, as gravel, spaced out and among 3,000 long walls and floors, and 32,768
+  small cubes. Each took under 10 s with `--cracks 16`. A double cone of 1,000 faces took 11 s.
+- Still not tried: a disk that ignores case, and a user who lacks permissions.
