@@ -489,10 +489,23 @@ test "a wrong command line exits with 2" with scenarios {
   })
 }
 
+test "an output folder's path may end in /., even if the folder is new" with scenarios {
+  folder = each("results", "results/", "results/.", "round/1", "in", ".", "in/..")
+  command = "entries/sound.map lost.map {each("", "--keep-names")} --out {folder}"
+  with_tool(() => {
+    write_file("entries/sound.map", sound())
+    dotted = run_command("{command}/.")
+    expect dotted.stdout == "sound.map: kept 1 of 1 block; found no problems\n"
+    expect io.read_text(system.any_path("{folder}/sound.report.txt")) == "{dotted.stdout}grid: 1\n"
+    expect run_command(command) == dotted
+  })
+}
+
 test "two runs into one folder act as if one ran after the other" with scenarios {
+  same_folder = each("out", "out/.")
   with_tool(() => {
     write_file("in/sound.map", entity_text([cube_lines(0, 4), cube_lines(0, 4)]))
-    check_concurrent("sound.map -o out", "in/sound.map -o out")
+    check_concurrent("sound.map -o out", "in/sound.map -o {same_folder}")
   })
 }
 
