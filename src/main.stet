@@ -230,7 +230,7 @@ fn run(options: Options) -> u8 {
   out = options.out.path()
   jobs = options.entries.map(file => job_for(file, out, options.keep_names))
   io.make_folders(out)
-  _lock = io.lock("{out}/")  // Two runs at once could pair one's report with the other's level.
+  _lock = io.lock(out)  // Two runs at once could pair one's report with the other's level.
   if clash_among(jobs) is some(clash) { return complain(clash).exit_code }
 
   style = Style { grid: options.grid, lists_corners: options.corners }
