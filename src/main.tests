@@ -168,6 +168,32 @@ test "a carriage return that hides nothing is only a space" with scenarios {
   })
 }
 
+// The entry gets the usual report and loses its old level, and the next one is still checked.
+fn expect_not_checked(text: Str, why: Str) {
+  write_file("entry.map", sound())
+  _ = run_command("entry.map --out out")
+  write_file("entry.map", text)
+  expect run_command("entry.map sound.map --out out") == CommandResult {
+    exit_code: 2,
+    stdout: "sound.map: kept 1 of 1 block; found no problems\n",
+    stderr: "brushcheck: entry.map: {why}\n",
+  }
+
+  expect read_file("out/entry.report.txt") == "not checked: entry.map: {why}\n"
+  expect read_file("out/entry.clean.map") is none
+}
+
+test "an entry isn't checked if it has a zero byte" with scenarios {
+  lost = "}\n\{\n{far_crate().join("")}"
+  (text, line) = each(
+    (world([crate(), far_crate()]).replace(lost, "\0".repeat(lost.size)), 10),
+    ("{world([crate()])}\0", 12),
+    ("// a\0b\n{world([crate()])}", 1),
+  )
+  why = "line {line}: there's a zero byte, so the file may be damaged"
+  with_tool(() => expect_not_checked(text, why))
+}
+
 // A box's faces, each with this text after its material in place of the usual alignment.
 fn water(low: [Int; 3], high: [Int; 3], rest: Str) -> List<Text> {
   box_lines(low, high, "e1u1/water4").map(line => line.replace(" 0 0 0 1 1\n", " {rest}\n"))
