@@ -11,6 +11,7 @@ pub type Entry {
   pub readonly shapes: List<Shape>,
   pub readonly fates: List<Fate>,
 }
+  claim not @text.has(0)  // Zero bytes may stand where blocks were lost.
   claim @fates.size == @shapes.size
   claim if fate.decide(@shapes) returns decided { @fates == decided }
 

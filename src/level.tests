@@ -174,6 +174,20 @@ const entity_parts: List<Text> = [
   "}",
 ]
 
+test "a level is refused at its first zero byte, whichever stretch of it was lost" {
+  whole = "\u{feff}// a yard\n{entity_parts.join("\n")}\n"
+  for start in 0..whole.size {
+    line = whole.bytes[..start].split('\n').count()
+    var text = copy whole.bytes
+    for at in start..whole.size {
+      text[at] = 0
+      expect parse(text) fails Unreadable(found)
+        and found.line == line
+        and found.mistake.message.contains("zero byte")
+    }
+  }
+}
+
 table Filler      | spelling: Str {
   space           | " "
   tab             | "\t"
