@@ -29,12 +29,13 @@ None.
     same with `--keep-names` as without it.
 12. With `--keep-names`, no cleaned level from an earlier run is left beside that entry's new
     report.
+13. No entry that's checked has a zero byte.
 
 ## Other rules
 - An entry is in Quake's text `.map` format, which includes the Valve 220 and Quake II forms of a
   face.
 - Only a line feed ends a line. Outside a comment or a value, a carriage return is white space, and
-  so is every other byte below a space.
+  so is every other byte below a space, apart from zero.
 - An entry isn't checked if a comment holds a carriage return, and anything but white space follows
   it before the next line feed or the end of the file. The reason gives the comment's line, and says
   to save the file with other line endings. A `//` in a quoted value starts no comment.

@@ -56,11 +56,16 @@ pub table Mistake | message: Str {
   no_material     | "expected a material after the three points"
   bad_alignment   | "expected only numbers after the material"
   hidden_text     | "a comment goes on after a carriage return, so save the file with other line endings"
+  zero_byte       | "there's a zero byte, so the file may be damaged"
 }
 
 pub data Unreadable { line: Int, mistake: Mistake }
 
 pub fn parse(text: [u8]) -> List<Block> {
+  if text.find(0) is some(at) {
+    fail Unreadable { line: 1 + text[..at].count(byte => byte == '\n'), mistake: :zero_byte }
+  }
+
   var reader = Reader { text }, entities = List<Entity>()
   if text.starts_with(byte_order_mark) { reader.at = byte_order_mark.size }
   loop {
