@@ -194,6 +194,25 @@ test "an entry isn't checked if it has a zero byte" with scenarios {
   with_tool(() => expect_not_checked(text, why))
 }
 
+// The example ramp, with more text on line 3, before its blocks, and after them.
+fn ramp_between(start: Str, end: Str) -> Text {
+  braced([key_line("classname", "worldspawn"), start, braced(ramp_lines()), braced(wall(21)), end])
+}
+
+test "an entry isn't checked if a value runs on over its blocks" with scenarios {
+  (text, line) = each(
+    (ramp_between("\"message\" \"My yard\n", "// the step is 5\"\n"), 3),
+    (with_mac_endings(ramp_between(key_line("wad", `c:\quake\`), "// 5\"\n")), 1),
+  )
+  why = "this quote runs over a line that starts with a brace, so its closing quote may be missing"
+  with_tool(() => expect_not_checked(text, "line {line}: {why}"))
+}
+
+test "any other value may run over lines" with scenarios {
+  verse = ramp_between(key_line("message", "My \{old} yard\n(a first try)"), "")
+  with_tool(() => expect_summary([verse], "kept 2 of 2 blocks; found 2 off-grid corners"))
+}
+
 // A box's faces, each with this text after its material in place of the usual alignment.
 fn water(low: [Int; 3], high: [Int; 3], rest: Str) -> List<Text> {
   box_lines(low, high, "e1u1/water4").map(line => line.replace(" 0 0 0 1 1\n", " {rest}\n"))
