@@ -195,7 +195,18 @@ fn Reader.number_word(edit self) -> List<u8> {
   copy @text[start..@at]
 }
 
+spec fn is_brace_at_line_start(text: [u8], at: Int) -> Bool {
+  0 <= at < text.size and text[at] is '{' | '}' and any end in 0..at {
+    text[end] is '\r' | '\n' and every between in end..at { text[between] <= ' ' }
+  }
+}
+
 fn Reader.quoted(edit self, if_missing: Mistake) -> List<u8> {
+  // Quotes never hide a line that opens or closes a block or an entity.
+  claim if succeeds {
+    every at in old @at..@at { not is_brace_at_line_start(@text, at) }
+  }
+
   @expect_byte('"', if_missing)
   rest = @text[@at..]
   size = closing_quote(rest) else fail @error(:open_quote)

@@ -159,6 +159,37 @@ test "an entity reads as it was written, however its parts are spread over lines
   expect entity.properties == properties and entity.blocks.size == parts.size - properties.size
 }
 
+// Lines of a level, in which each brace starts its own.
+table Passage   | lines: Str                           | blocks: Int | is_slip: Bool {
+  key           | `"message" "My yard"`                | 0           | false
+  verse         | "\"message\" \"My\nold \{yard}\""    | 0           | false
+  block         | "\{\n}"                              | 1           | false
+  next_entity   | "}\n\{"                              | 0           | false
+  open_key      | `"message`                           | 0           | true
+  open_value    | `"message" "My yard`                 | 0           | true
+  open_material | "\{\n(0 0 0)(0 1 0)(1 0 0) \"old\n}" | 1           | true
+  end_of_face   | "\{\n(0 0 0)(0 1 0)(1 0 0) old\"\n}" | 1           | true
+  end_of_key    | `message" "My yard"`                 | 0           | true
+  folder        | `"wad" "c:\quake\"`                  | 0           | true
+  inches        | `// the step is 5"`                  | 0           | true
+}
+
+type Passages = List<Passage> where it.size <= 5
+
+test "a level is read in full or refused, whichever of its quotes are missing or stray" (
+  passages: Passages,
+) {
+  lines = "\{\n{passages.map(passage => "{passage.lines}\n").join("")}}\n"
+  for ending in ["\n", "\r", "\r\n", "\n\t ", "\r\u{c}"] {
+    blocks = parse(lines.replace("\n", ending)) catch _ {
+      expect passages.any(passage => passage.is_slip)
+      continue
+    }
+
+    expect blocks.size == passages.sum(passage => passage.blocks)
+  }
+}
+
 // An entity of one block, cut up so that its parts need nothing between them.
 const entity_parts: List<Text> = [
   "\{",
