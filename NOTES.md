@@ -29,7 +29,7 @@ None.
     same with `--keep-names` as without it.
 12. With `--keep-names`, no cleaned level from an earlier run is left beside that entry's new
     report.
-13. No entry that's checked has a zero byte.
+13. No entry that's checked has a zero byte, or a line that starts with a brace inside quotes.
 
 ## Other rules
 - An entry is in Quake's text `.map` format, which includes the Valve 220 and Quake II forms of a
@@ -41,7 +41,9 @@ None.
   to save the file with other line endings. A `//` in a quoted value starts no comment.
 - In a value, `\"` is a quote, unless it's the last one on its line or the next one opens a word.
   Then the value ends with the backslash, as `"c:\quake\"` does. With old Mac line endings the whole
-  file is one line, so such a value can run on to a stray quote and take in the blocks between.
+  file is one line, so such a value can run on to a stray quote.
+- The rule on a line that starts with a brace holds for a quoted texture too. For that rule, a
+  carriage return starts a line as a line feed does, though only line feeds count in line numbers.
 - A coordinate is a whole number that fits in 64 bits, and may be written as `64.000`. An entry
   with any other, or with Quake III's patches or `brushDef`, isn't checked.
 - An entry that isn't checked gets a report that says why, and its old cleaned level is removed. The

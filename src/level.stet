@@ -49,6 +49,7 @@ pub table Mistake | message: Str {
   in_entity       | "expected a \"key\", a block or the } that ends the entity"
   no_value        | "expected a \"value\" after the key"
   open_quote      | "this quote is never closed"
+  runaway_quote   | "this quote runs over a line that starts with a brace, so its closing quote may be missing"
   in_block        | "expected a face's three points or the } that ends the block"
   no_point        | "expected a point, such as ( 0 64 -16 )"
   not_whole       | "a coordinate isn't a whole number"
@@ -208,11 +209,24 @@ fn Reader.quoted(edit self, if_missing: Mistake) -> List<u8> {
   }
 
   @expect_byte('"', if_missing)
+  prove every at in old @at..@at - 1 { is_safe_to_skip(@text, at) }
+  prove every at in old @at..@at { not is_brace_at_line_start(@text, at) }
   rest = @text[@at..]
   size = closing_quote(rest) else fail @error(:open_quote)
+  for at in @at..@at + size {
+    invariant every passed in @at..at { not is_brace_at_line_start(@text, passed) }
+
+    if @text[at] is '{' | '}' and starts_line(@text, at) { fail @error(:runaway_quote) }
+  }
+
   @line += rest[..size].count(byte => byte == '\n')
   @at += size + 1
   copy rest[..size]
+}
+
+// True if only blanks come between a line's ending and this position.
+fn starts_line(text: [u8], at: Size) -> Bool {
+  text[..at].last_where(byte => byte is '\r' | '\n' or not is_blank(byte)) is some('\r' | '\n')
 }
 
 // A backslash escapes a quote only if the line's next quote may be the same value's. Otherwise it's

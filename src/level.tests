@@ -84,6 +84,13 @@ test "a value may hold braces, slashes, quotes and line breaks" {
   expect blocks.map(block => block.span.line) == [3 + value.count("\n")]
 }
 
+test "a quote that runs over a line that starts with a brace is refused where it opens" {
+  inside = "a\nb{each("\n", "\r", "\r\n \t\u{1}\n ")}{each("\{", "}")}"
+  part = each(key_line(inside, ""), key_line("message", inside), "\{ {top} \"{inside}\" }")
+  text = "\{ {key_line("_note", "two\nlines")}{part} }"
+  expect parse(text) fails Unreadable { line: 3, mistake: :runaway_quote }
+}
+
 test "a value that ends in a backslash may share its line with other quotes" {
   line = each(
     `"wad" "c:\quake\" "classname" "worldspawn"`,
