@@ -712,3 +712,32 @@ test "whatever fails, keeping names leaves no earlier level beside a new report"
     }
   })
 }
+
+// Each file's name and text.
+fn files_in(folder: Str) -> Map<Text, Text> {
+  Map.of(names_in(folder), name => (copy name, io.read_text("./{folder}/{name}")))
+}
+
+fn in_the_way(source: Str, path: Str) -> Text {
+  "brushcheck: {source}: {path} isn't known to be a cleaned level, so move it away\n"
+}
+
+test "a slip on the command line destroys no original" with scenarios {
+  with_tool(() => {
+    for name in ["start.map", "dm1.map"] { write_file("entries/{name}", world([crate(), crate()])) }
+    _ = run_command("entries/start.map --out entries")
+    write_file("old/dm1.map", world([ramp_lines(), wall(21)]))
+    write_file("old/end.map", world([crate()]))
+    var expected = files_in("entries")
+
+    stdout = "end.map: kept 1 of 1 block; found no problems\n"
+    stderr = "brushcheck: entires/start.map: no such file or folder\n"
+      + in_the_way("old/dm1.map", "entries/dm1.map")
+    expect run_command("entires/start.map old/dm1.map old/end.map --out entries --keep-names")
+      == CommandResult { exit_code: 2, stdout, stderr }
+
+    expected["end.map"] = world([crate()])
+    expected["end.report.txt"] = "{stdout}grid: 1\n"
+    expect files_in("entries") == expected
+  })
+}
