@@ -64,6 +64,10 @@ spec fn Job.has_leftover(self, path: Path) -> Bool {
   @leftover is some(leftover) and identical(path, leftover)
 }
 
+spec fn Job.was_read(self) -> Bool {
+  any io.read(path, _) returned _ { identical(path, @source) }
+}
+
 fn file_name_of(file: cli.File) -> Text {
   (before, after) = file.text().cut_last('/')
   after else before
@@ -141,6 +145,10 @@ fn clash_among(jobs: [Job]) -> Text? {
 fn check_entry(job: Job, style: Style, crack_width: Width?, edit saved: Set<FileId>) -> Outcome {
   claim before io.remove(path, _) { job.has_result(path) or job.has_leftover(path) }
   claim before io.save(path, _, _) { job.has_result(path) }
+
+  // If it keeps its name, nothing changes for an entry that can't be read.
+  claim before io.remove(_, _) { not job.keeps_name() or job.was_read() }
+  claim before io.save(_, _, _) { not job.keeps_name() or job.was_read() }
 
   // No earlier level is left beside the new report, under either name.
   claim before io.save(_, _, _) {

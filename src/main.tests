@@ -741,3 +741,71 @@ test "a slip on the command line destroys no original" with scenarios {
     expect files_in("entries") == expected
   })
 }
+
+table Name | spelling: Str | stem: Str {
+  lower    | "a.map"       | "a"
+  upper    | "a.MAP"       | "a"
+  bare     | "a"           | "a"
+  twice    | "a.map.map"   | "a.map"
+}
+
+type Sent = sound | broken | missing | folder
+
+// The organizer puts a file of their own in the pack, or checks an entry into it.
+type Step = put(Name) | check(Name, Sent) | keep(Name, Sent)
+type Steps = List<Step> where it.size <= 8
+
+// No two numbers give the same level. Returns the entry's path.
+fn send(name: Name, sent: Sent, number: Size) -> Text {
+  source = "in/{number}/{name.spelling}"
+  match sent {
+    :sound => write_file(source, world([cube_lines(0, number + 1)]))
+    :broken => write_file(source, "\{")
+    :missing => {}
+    :folder => write_file("{source}/inner.map", sound())
+  }
+
+  source
+}
+
+// A run with --keep-names, and the pack's files on either side of it.
+data PackRun { name: Name, sent: Sent, exit_code: Int, had: Map<Text, Text>, has: Map<Text, Text> }
+
+fn pack_runs(steps: [Step]) -> List<PackRun> {
+  io.make_folders("pack")
+  var runs = List<PackRun>()
+  for number, step in steps {
+    match step {
+      :put(name) => write_file("pack/{name.spelling}", "// original {number}\n{sound()}")
+      :check(name, sent) => _ = run_command("{send(name, sent, number)} -o pack")
+      :keep(name, sent) => {
+        had = files_in("pack")
+        exit_code = run_command("{send(name, sent, number)} -o pack --keep-names").exit_code
+        runs.push(PackRun { name, sent, exit_code, had, has: files_in("pack") })
+      }
+    }
+  }
+
+  runs
+}
+
+fn Name.is_kept_in(self, files: Map<Text, Text>) -> Bool {
+  files.has(@spelling)
+    and files.get("{@stem}.report.txt")?.starts_with("{@spelling}: kept ") == true
+}
+
+test "whatever came before, keeping names touches only an entry's own results" (steps: Steps)
+    with scenarios {
+  with_tool(() => {
+    for PackRun { name, sent, exit_code, had, has } in pack_runs(steps) {
+      is_in_the_way = had.has(name.spelling) and not name.is_kept_in(had)
+      expect exit_code == if sent is :sound and not is_in_the_way { 0 } else { 2 }
+      if is_in_the_way or sent is :missing | :folder { expect has == had }
+
+      kept = Name.all.filter(other => other.stem == name.stem and other.is_kept_in(had))
+      own = kept.map(other => "{other.spelling}")
+        + ["{name.stem}.report.txt", "{name.stem}.clean.map"]
+      expect had.all((file, text) => own.has(file) or has.get(file) == text)
+    }
+  })
+}
