@@ -30,6 +30,8 @@ None.
 12. With `--keep-names`, no cleaned level from an earlier run is left beside that entry's new
     report.
 13. No entry that's checked has a zero byte, or a line that starts with a brace inside quotes.
+14. No entry is ever overwritten or removed, and nor is any file but an entry's report, its
+    `NAME.clean.map`, its kept level or the program's own unfinished save.
 
 ## Other rules
 - An entry is in Quake's text `.map` format, which includes the Valve 220 and Quake II forms of a
@@ -46,8 +48,8 @@ None.
   carriage return starts a line as a line feed does, though only line feeds count in line numbers.
 - A coordinate is a whole number that fits in 64 bits, and may be written as `64.000`. An entry
   with any other, or with Quake III's patches or `brushDef`, isn't checked.
-- An entry that isn't checked gets a report that says why, and its old cleaned level is removed. The
-  other entries are still checked.
+- An entry that isn't checked gets a report that says why, and its old cleaned level is removed.
+  README.md gives the exceptions for `--keep-names`. The other entries are still checked.
 - If one of an entry's results is out of reach, as when its name is too long or it's a link out of
   the folder, both are left alone, and the reason is only printed.
 - Nothing is checked if two entries have the same name, apart from case, or if a result would be
@@ -90,11 +92,13 @@ None.
 - `--corners` lists a face's corners clockwise, as seen from outside.
 
 ### Keeping names
-- With `--keep-names`, the cleaned level has the entry's exact file name, and an earlier run's
-  `NAME.clean.map` is removed. An entry that isn't checked loses its old level under either name.
-- Whatever file the output folder has under either name is taken for the entry's old level, unless
+- A link or a folder is never a kept level, so one under an entry's own name is in its way.
+- An entry that's a folder, or whose reading fails, counts as one that can't be opened.
+- A file is in an entry's way if it's there when that entry's turn comes. One that arrives during
+  the check isn't overwritten either, and the entry then fails with no report.
+- Whatever file the output folder has as an entry's `NAME.clean.map` is taken for a leftover, unless
   this run saved it. So `a.map` and `a.clean.map` both get their levels when they're checked
-  together, in either order.
+  together, unless `a.clean.map` comes first and finds the other's leftover in its way.
 - The `NAME.clean.map` that would be removed counts as one of the entry's results. So nothing is
   checked if it's an entry, and if it's out of reach, the other two are left alone as well.
 - Nothing is checked if one entry's level would have the name of another's report, apart from case,

@@ -12,8 +12,20 @@ import ./width { Width }
 
 // Only `check_entry` saves or removes a file, and only a result or a leftover that `clash_among`
 // has found to be no entry.
-claim never uses files except [io.make_folders, io.lock, io.stat, io.read, io.save, io.remove]
+claim never uses files except [
+  io.make_folders,
+  io.lock,
+  io.exists,
+  io.stat,
+  io.stat_no_follow,
+  io.read,
+  io.save,
+  io.save_new,
+  io.remove,
+]
+
 claim never uses io.save except [check_entry]
+claim never uses io.save_new except [check_entry]
 claim never uses io.remove except [check_entry]
 
 claim before check_entry(job, _, _, _) {
@@ -56,8 +68,8 @@ data Job {
 
 fn Job.keeps_name(self) -> Bool { @leftover is not none }
 
-spec fn Job.has_result(self, path: Path) -> Bool {
-  identical(path, @report) or identical(path, @cleaned)
+spec fn Job.may_replace(self, path: Path) -> Bool {
+  identical(path, @report) or (identical(path, @cleaned) and not @keeps_name())
 }
 
 spec fn Job.has_leftover(self, path: Path) -> Bool {
@@ -66,6 +78,22 @@ spec fn Job.has_leftover(self, path: Path) -> Bool {
 
 spec fn Job.was_read(self) -> Bool {
   any io.read(path, _) returned _ { identical(path, @source) }
+}
+
+spec fn Job.has_kept_level(self, path: Path) -> Bool {
+  any kept_level_of(job) returned some(kept) { identical(job, self) and identical(path, kept) }
+}
+
+spec fn Job.lost_kept_level(self, saved: Set<FileId>) -> Bool {
+  any kept_level_of(job) returned kept {
+    identical(job, self) and (kept is none or (kept is some(path) and was_cleared(path, saved)))
+  }
+}
+
+// True if the file was removed, or else was found to be one that this run saved.
+spec fn was_cleared(path: Path, saved: Set<FileId>) -> Bool {
+  (any io.remove(removed, _) returned _ { identical(removed, path) })
+    or any is_among(found, files) returned true { identical(found, path) and files == saved }
 }
 
 fn file_name_of(file: cli.File) -> Text {
@@ -84,10 +112,18 @@ fn job_for(file: cli.File, out: Path, keeps_name: Bool) -> Job {
   file_name = file_name_of(file)
   (report, cleaned) = (report_name_of(file_name), "{stem_of(file_name)}.clean.map")
   job = Job { source: file.path(), file_name, report: "{out}/{report}", cleaned: "{out}/{cleaned}" }
-
-  // A path such as `entries/` has no name to keep, but still gets its report.
-  if not keeps_name or file_name is "" | "." | ".." { return job }
+  if not keeps_name { return job }
   Job { ..job, cleaned: "{out}/{file_name}", leftover: job.cleaned }
+}
+
+// Returns the level that an earlier run saved under its entry's name. Only the report beside it
+// tells it from someone's original. A run that doesn't keep names takes no file for one.
+fn kept_level_of(job: Job) -> Path? {
+  if not job.keeps_name() or io.stat(job.report)?.kind != :file { return none }
+  text = io.read(job.report)
+  summary = try text.strip_prefix("{printf.replace_control_chars(job.file_name)}: ")
+  if not report.starts_with_summary(summary) { return none }
+  if io.stat_no_follow(job.cleaned)?.kind == :file { job.cleaned } else { none }
 }
 
 data FileId { device: Int, inode: Int }
@@ -140,24 +176,32 @@ fn clash_among(jobs: [Job]) -> Text? {
   none
 }
 
-// The report is saved last, after the old one is removed. So if there's a report, the cleaned level
-// beside it is the one that it describes. `saved` holds the levels that this run has saved so far.
+// The old report goes before anything is saved. So if there's a report, the cleaned level beside it
+// is the one that it describes. `saved` holds the levels that this run has saved so far.
 fn check_entry(job: Job, style: Style, crack_width: Width?, edit saved: Set<FileId>) -> Outcome {
-  claim before io.remove(path, _) { job.has_result(path) or job.has_leftover(path) }
-  claim before io.save(path, _, _) { job.has_result(path) }
+  // A file under the entry's own name is never overwritten, and only goes if it's a kept level.
+  claim before io.save(path, _, _) { job.may_replace(path) }
+  claim before io.save_new(path, _, _) { identical(path, job.cleaned) }
+  claim before io.remove(path, _) {
+    job.may_replace(path) or job.has_leftover(path) or job.has_kept_level(path)
+  }
 
   // If it keeps its name, nothing changes for an entry that can't be read.
   claim before io.remove(_, _) { not job.keeps_name() or job.was_read() }
   claim before io.save(_, _, _) { not job.keeps_name() or job.was_read() }
 
-  // No earlier level is left beside the new report, under either name.
-  claim before io.save(_, _, _) {
-    job.leftover is none
-      or (any io.remove(path, _) returned _ { job.has_leftover(path) })
-      or any is_among(path, files) returned true { job.has_leftover(path) and files == old saved }
+  // A level that keeps its name has its report from the start.
+  claim before io.save_new(_, _, _) {
+    any io.save(path, _, _) returned _ { identical(path, job.report) }
   }
 
-  claim if succeeds and result is :failed {
+  // No earlier level is left beside the new report, under either name.
+  claim before io.save(_, _, _) {
+    job.leftover is none or (job.leftover is some(path) and was_cleared(path, old saved))
+  }
+
+  claim before io.save(_, _, _) { not job.keeps_name() or job.lost_kept_level(old saved) }
+  claim if succeeds and result is :failed and not job.keeps_name() {
     any io.remove(path, _) returned _ { identical(path, job.cleaned) }
   }
 
@@ -172,9 +216,12 @@ fn check_entry(job: Job, style: Style, crack_width: Width?, edit saved: Set<File
         identical(described, checked)
           and used == style
           and width == crack_width
-          and (any io.save(path, bytes, _) returned _ {
+          and ((any io.save(path, bytes, _) returned _ {
             identical(path, job.cleaned) and bytes == checked.cleaned()
           })
+            or any io.save_new(path, bytes, _) returned _ {
+              identical(path, job.cleaned) and bytes == checked.cleaned()
+            })
           and any io.save(path, bytes, _) returned _ {
             identical(path, job.report)
               and bytes.ends_with(found.details.bytes)
@@ -188,36 +235,70 @@ fn check_entry(job: Job, style: Style, crack_width: Width?, edit saved: Set<File
     }
   }
 
-  // The search for clashes couldn't see a result that's out of reach, so this entry stops here.
-  _ = io.stat(job.report)
-  _ = io.stat(job.cleaned)
-  if job.leftover is some(path) { _ = io.stat(path) }
+  text = if job.keeps_name() {
+    contents = io.read(job.source)
+    kept = kept_level_of(job)
+    if kept is none and io.exists(job.cleaned) {
+      why = "{job.cleaned.display()} isn't known to be a cleaned level, so move it away"
+      return complain("{job.source.display()}: {why}")
+    }
 
-  io.remove(job.report)
+    clear_results(job, kept, saved)
+    contents
+  } else {
+    clear_results(job, none, saved)
+    io.read(job.source) catch e { return refuse(job, e.unquoted()) }
+  }
 
-  // The leftover of `a.map` has the same name as the new level of an entry `a.clean.map`.
-  if job.leftover is some(path) and not is_among(path, saved) { io.remove(path) }
-
-  text = io.read(job.source) catch e { return refuse(job, e.unquoted()) }
   checked = entry.check(text) catch e {
     return refuse(job, "{job.source.display()}: line {e.line}: {e.mistake.message}")
   }
 
   found = report.report_on(checked, style, crack_width)
   headline = "{printf.replace_control_chars(job.file_name)}: {found.summary}"
-  io.save(job.cleaned, checked.cleaned())
+  body = found.crack_list(crack_width) + found.details
+  save_results(job, checked.cleaned(), "{headline}\ngrid: {style.grid}\n{body}")
   if file_at(job.cleaned) is some(file) { saved.add(file) }
 
-  body = found.crack_list(crack_width) + found.details
-  io.save(job.report, "{headline}\ngrid: {style.grid}\n{body}")
   Console.print(headline)
   for line in found.worst_cracks() { Console.print(line) }
   if found.has_problems { :has_problems } else { :sound }
 }
 
-// An earlier run's cleaned level mustn't be taken for this one's.
+// A kept level goes before its report does. Alone, it would be in the next run's way.
+fn clear_results(job: Job, kept: Path?, saved: Set<FileId>) {
+  // The search for clashes couldn't see a result that's out of reach, so this entry stops here.
+  _ = io.stat(job.report)
+  _ = io.stat(job.cleaned)
+  if job.leftover is some(path) { _ = io.stat(path) }
+
+  if kept is some(path) { io.remove(path) }
+  io.remove(job.report)
+
+  // The leftover of `a.map` has the same name as the new level of an entry `a.clean.map`.
+  if job.leftover is some(path) and not is_among(path, saved) { io.remove(path) }
+}
+
+// For the same reason, a level that keeps its name is saved after its report.
+fn save_results(job: Job, cleaned: [u8], report_text: Str) {
+  if job.keeps_name() {
+    {
+      io.save(job.report, report_text)
+      io.save_new(job.cleaned, cleaned)
+    } catch e {
+      // A save can fail with its file in place. The report only stays if it has its level.
+      if e.reason is :exists or not io.exists(job.cleaned) { io.remove(job.report) }
+      fail e
+    }
+  } else {
+    io.save(job.cleaned, cleaned)
+    io.save(job.report, report_text)
+  }
+}
+
+// An earlier run's cleaned level mustn't be taken for this one's. A kept one has already gone.
 fn refuse(job: Job, reason: Str) -> Outcome {
-  io.remove(job.cleaned)
+  if not job.keeps_name() { io.remove(job.cleaned) }
   io.save(job.report, "not checked: {printf.replace_control_chars(reason)}\n")
   complain(reason)
 }

@@ -536,12 +536,12 @@ test "a wrong command line exits with 2" with scenarios {
 
 test "an output folder's path may end in /., even if the folder is new" with scenarios {
   folder = each("results", "results/", "results/.", "round/1", "in", ".", "in/..")
-  command = "entries/sound.map lost.map {each("", "--keep-names")} --out {folder}"
+  command = "entries/start.map lost.map {each("", "--keep-names")} --out {folder}"
   with_tool(() => {
-    write_file("entries/sound.map", sound())
+    write_file("entries/start.map", sound())
     dotted = run_command("{command}/.")
-    expect dotted.stdout == "sound.map: kept 1 of 1 block; found no problems\n"
-    expect io.read_text(system.any_path("{folder}/sound.report.txt")) == "{dotted.stdout}grid: 1\n"
+    expect dotted.stdout == "start.map: kept 1 of 1 block; found no problems\n"
+    expect io.read_text(system.any_path("{folder}/start.report.txt")) == "{dotted.stdout}grid: 1\n"
     expect run_command(command) == dotted
   })
 }
@@ -575,7 +575,8 @@ test "a cleaned level keeps its entry's exact name, and replaces the earlier one
   (name, stem) = each(("start.map", "start"), ("E1M1.MAP", "E1M1"), ("arena", "arena"))
   with_tool(() => {
     write_file("entries/{name}", world([crate(), crate()]))
-    for earlier in ["pack/{name}", "pack/{stem}.clean.map"] { write_file(earlier, sound()) }
+    write_file("first/{name}", sound())
+    for option in ["--keep-names", ""] { _ = run_command("first/{name} --out pack {option}") }
     stdout = "{name}: kept 1 of 2 blocks; found 1 duplicate block\n"
     expect run_command("--keep-names entries/{name} --out pack")
       == CommandResult { exit_code: 1, stdout }
@@ -604,10 +605,7 @@ test "keeping names changes no level, report or printed line" with scenarios {
 }
 
 test "a bad entry loses its old level under either name" with scenarios {
-  (source, why) = each(
-    ("resent/sound.map", "line 4: a coordinate isn't a whole number"),
-    ("lost/sound.map", "no such file or folder"),
-  )
+  (source, why) = ("resent/sound.map", "line 4: a coordinate isn't a whole number")
   with_tool(() => {
     write_file("resent/sound.map", sound().replace("( 8 0 0 )", "( 8.5 0 0 )"))
     _ = run_command("sound.map -o pack --keep-names")
@@ -619,11 +617,26 @@ test "a bad entry loses its old level under either name" with scenarios {
   })
 }
 
-test "a path with no name to keep gets its usual report" with scenarios {
+test "keeping names changes nothing for an entry that can't be opened" with scenarios {
+  (source, why) =
+    each(("lost/sound.map", "no such file or folder"), ("locked/sound.map", "access is denied"))
+  with_tool(() => {
+    write_file("locked/sound.map", sound())
+    forbid("locked/sound.map")
+    for option in ["--keep-names", ""] { _ = run_command("sound.map -o pack {option}") }
+    had = files_in("pack")
+    expect run_command("{source} -o pack --keep-names")
+      == CommandResult { exit_code: 2, stderr: "brushcheck: {source}: {why}\n" }
+    expect files_in("pack") == had
+  })
+}
+
+test "a path with no name to keep is refused for the usual reason" with scenarios {
   name = each("", ".", "..")
   with_tool(() => {
     expect run_command("in/{name} -o pack --keep-names") == run_command("in/{name} -o usual")
-    expect read_file("pack/{name}.report.txt") == "not checked: in/{name}: it's a folder\n"
+    expect names_in("pack").is_empty()
+    expect read_file("usual/{name}.report.txt") == "not checked: in/{name}: it's a folder\n"
   })
 }
 
@@ -655,6 +668,14 @@ test "one entry's new level isn't removed as another's leftover" with scenarios 
   with_tool(() => {
     _ = run_command("sound.map -o pack")
     write_file("in/{name}", world([crate()]))
+    if entries.starts_with("in/sound.clean.map") {
+      // The leftover is in this entry's way until the other's turn.
+      stdout = "sound.map: kept 1 of 1 block; found no problems\n"
+      stderr = in_the_way("in/{name}", "pack/{name}")
+      expect run_command("{entries} -o pack --keep-names")
+        == CommandResult { exit_code: 2, stdout, stderr }
+    }
+
     expect run_command("{entries} -o pack --keep-names") == run_command("{entries} -o usual")
     levels = names_in("pack").filter(found => not found.ends_with(".report.txt"))
     expect levels == [name, "sound.map"]
@@ -694,20 +715,21 @@ test "a run that keeps names takes turns with one that doesn't" with scenarios {
 }
 
 test "whatever fails, keeping names leaves no earlier level beside a new report" with scenarios {
+  resent = each(world([crate(), crate()]), "\{")
   with_tool(() => {
     _ = run_command("sound.map -o pack --keep-names")
     _ = run_command("sound.map -o pack")
-    write_file("sound.map", world([crate(), crate()]))
+    write_file("sound.map", resent)
     old_report = read_file("pack/sound.report.txt")
     simulate(() => { _ = run_command("sound.map -o pack --keep-names") })
     if read_file("pack/sound.report.txt") is some(text) {
       levels = (read_file("pack/sound.map"), read_file("pack/sound.clean.map"))
       if text == old_report {
-        expect levels.0 == sound() and levels.1 == sound()
+        expect (levels.0 is none or levels.0 == sound()) and levels.1 == sound()
       } else if text.starts_with("not checked") {
         expect levels is (none, none)
       } else {
-        expect levels.0 == world([crate()]) and levels.1 is none
+        expect (levels.0 is none or levels.0 == world([crate()])) and levels.1 is none
       }
     }
   })
@@ -739,6 +761,82 @@ test "a slip on the command line destroys no original" with scenarios {
     expected["end.map"] = world([crate()])
     expected["end.report.txt"] = "{stdout}grid: 1\n"
     expect files_in("entries") == expected
+  })
+}
+
+test "only a summary for exactly its name makes a file a kept level" with scenarios {
+  beside = each(
+    "",
+    "sound.map: kept for the finals\n",
+    "sound.MAP: kept 1 of 1 block; found no problems\n",
+    "my sound.map: kept 1 of 1 block; found no problems\n",
+    "\nsound.map: kept 1 of 1 block; found no problems\n",
+    "not checked: sound.map: no such file or folder\n",
+  )
+  with_tool(() => {
+    for name in ["sound.map", "sound.clean.map"] { write_file("pack/{name}", doubled()) }
+    write_file("pack/sound.report.txt", beside)
+    had = files_in("pack")
+    expect run_command("sound.map -o pack --keep-names")
+      == CommandResult { exit_code: 2, stderr: in_the_way("sound.map", "pack/sound.map") }
+    expect files_in("pack") == had
+  })
+}
+
+test "a link or a folder is never a kept level" with scenarios {
+  target = each(some("sound.clean.map"), some("nowhere.map"), some("../in/doubled.MAP"), none)
+  with_tool(() => {
+    _ = run_command("sound.map -o pack")
+    if target is some(path) {
+      file_details.make_symlink(system.any_path(path), "pack/sound.map")
+    } else {
+      io.make_folders("pack/sound.map")
+    }
+
+    expect run_command("sound.map -o pack --keep-names")
+      == CommandResult { exit_code: 2, stderr: in_the_way("sound.map", "pack/sound.map") }
+    expect names_in("pack") == ["sound.clean.map", "sound.map", "sound.report.txt"]
+  })
+}
+
+test "a kept level is known again, however odd its name" with scenarios {
+  name = each("a: kept.map", "a\tb.map", "\u{feff}a.map", ".map", "..map", "not checked")
+  with_tool(() => {
+    for text in [sound(), world([crate()])] {
+      write_file("in/{name}", text)
+      expect run_command("'in/{name}' -o pack --keep-names").exit_code == 0
+      expect read_file("pack/{name}") == text
+    }
+  })
+}
+
+test "a level that can't be saved leaves no report, and can be run again" with scenarios {
+  with_tool(() => {
+    first = run_command("sound.map -o pack --keep-names")
+    had = files_in("pack")
+    scenarios.main_host().edit_disk(disk => { disk.max_file_size = sound().size - 1 })
+    expect run_command("sound.map -o pack --keep-names").exit_code == 2
+    expect names_in("pack").is_empty()
+    scenarios.main_host().edit_disk(disk => { disk.max_file_size = sound().size })
+    expect run_command("sound.map -o pack --keep-names") == first
+    expect files_in("pack") == had
+  })
+}
+
+test "whatever fails, no kept level outlasts its report, and the run can be repeated"
+    with scenarios {
+  resent = each(world([crate(), crate()]), "\{")
+  with_tool(() => {
+    _ = run_command("sound.map -o pack --keep-names")
+    write_file("in/sound.map", resent)
+    command = "in/sound.map --keep-names -o"
+    simulate(() => { _ = run_command("{command} pack") })
+    for level in names_in("pack").filter(found => found.equals_no_case_ascii("sound.map")) {
+      expect read_file("pack/sound.report.txt")?.starts_with("{level}: kept ") == true
+    }
+
+    expect run_command("{command} pack") == run_command("{command} fresh")
+    expect files_in("pack") == files_in("fresh")
   })
 }
 

@@ -118,6 +118,12 @@ fn summary_of(entry: Entry, counts: Map<Finding, Int>) -> Text {
   "kept {kept.with_commas()} of {entry.shapes.size.with_noun("block", "blocks")}; found {problems}"
 }
 
+// True if the first line has the form that `summary_of` gives it.
+pub fn starts_with_summary(text: [u8]) -> Bool {
+  line = text.cut('\n').0.utf8() else return false
+  line.split(' ').list() is ["kept", _, "of", _, "block;" | "blocks;", "found", _, ..]
+}
+
 spec fn said_to_be_removed(remarks: [Remark]) -> [Span] {
   opaque
 
