@@ -840,6 +840,27 @@ test "whatever fails, no kept level outlasts its report, and the run can be repe
   })
 }
 
+test "a resent entry's old level goes, however its extension was spelled" with scenarios {
+  with_tool(() => {
+    for source in ["E1M1.MAP", "arena", "resent/dm2.map"] { write_file(source, world([crate()])) }
+    _ = run_command("E1M1.MAP arena --out pack --keep-names")
+    write_file("pack/dm2", world([crate(), crate()]))
+    write_file("resent/E1M1.map", world([ramp_lines(), wall(21)]))
+    write_file("resent/arena.map", "\{\n")
+
+    resent = run_command("resent/E1M1.map resent/arena.map resent/dm2.map --out pack --keep-names")
+    expect resent.exit_code == 2 and resent.stderr.contains("resent/arena.map: line 2")
+    expect resent.stdout == """
+      E1M1.map: kept 2 of 2 blocks; found 2 off-grid corners
+      dm2.map: kept 1 of 1 block; found no problems
+
+      """
+    expect names_in("pack")
+      == ["E1M1.map", "E1M1.report.txt", "arena.report.txt", "dm2", "dm2.map", "dm2.report.txt"]
+    expect read_file("pack/dm2") == world([crate(), crate()])
+  })
+}
+
 table Name | spelling: Str | stem: Str {
   lower    | "a.map"       | "a"
   upper    | "a.MAP"       | "a"
