@@ -825,9 +825,10 @@ test "a level that can't be saved leaves no report, and can be run again" with s
 
 test "whatever fails, no kept level outlasts its report, and the run can be repeated"
     with scenarios {
-  resent = each(world([crate(), crate()]), "\{")
+  (first, resent) = (each("sound.map", "sound.MAP"), each(world([crate(), crate()]), "\{"))
   with_tool(() => {
-    _ = run_command("sound.map -o pack --keep-names")
+    write_file(first, sound())
+    _ = run_command("{first} -o pack --keep-names")
     write_file("in/sound.map", resent)
     command = "in/sound.map --keep-names -o"
     simulate(() => { _ = run_command("{command} pack") })
@@ -874,11 +875,11 @@ type Sent = sound | broken | missing | folder
 type Step = put(Name) | check(Name, Sent) | keep(Name, Sent)
 type Steps = List<Step> where it.size <= 8
 
-// No two numbers give the same level. Returns the entry's path.
+// No two numbers give the same level or report. Returns the entry's path.
 fn send(name: Name, sent: Sent, number: Size) -> Text {
   source = "in/{number}/{name.spelling}"
   match sent {
-    :sound => write_file(source, world([cube_lines(0, number + 1)]))
+    :sound => write_file(source, world(List.filled_by(number + 1, at => cube_lines(at, at + 1))))
     :broken => write_file(source, "\{")
     :missing => {}
     :folder => write_file("{source}/inner.map", sound())
@@ -925,6 +926,18 @@ test "whatever came before, keeping names touches only an entry's own results" (
       own = kept.map(other => "{other.spelling}")
         + ["{name.stem}.report.txt", "{name.stem}.clean.map"]
       expect had.all((file, text) => own.has(file) or has.get(file) == text)
+    }
+  })
+}
+
+test "whatever came before, no kept level outlasts its report" (steps: Steps) with scenarios {
+  with_tool(() => {
+    for PackRun { had, has, .. } in pack_runs(steps) {
+      for name in Name.all.filter(name => name.is_kept_in(had)) {
+        report_name = "{name.stem}.report.txt"
+        expect (has.get(name.spelling) == had.get(name.spelling))
+          == (has.get(report_name) == had.get(report_name))
+      }
     }
   })
 }
