@@ -32,6 +32,7 @@ None.
 13. No entry that's checked has a zero byte, or a line that starts with a brace inside quotes.
 14. No entry is ever overwritten or removed, and nor is any file but an entry's report, its
     `NAME.clean.map`, its kept level or the program's own unfinished save.
+15. With `--keep-names`, no kept level outlasts its report.
 
 ## Other rules
 - An entry is in Quake's text `.map` format, which includes the Valve 220 and Quake II forms of a
@@ -99,8 +100,8 @@ None.
 - Whatever file the output folder has as an entry's `NAME.clean.map` is taken for a leftover, unless
   this run saved it. So `a.map` and `a.clean.map` both get their levels when they're checked
   together, unless `a.clean.map` comes first and finds the other's leftover in its way.
-- The `NAME.clean.map` that would be removed counts as one of the entry's results. So nothing is
-  checked if it's an entry, and if it's out of reach, the other two are left alone as well.
+- The kept level and the `NAME.clean.map` that would be removed count among the entry's results. So
+  nothing is checked if one is an entry, and if one is out of reach, the others are left alone too.
 - Nothing is checked if one entry's level would have the name of another's report, apart from case,
   as with `a.report.txt` and `a.map`.
 - Without the option, a level that was saved under its entry's own name is left alone.

@@ -10,12 +10,13 @@ import ./report { Style }
 import ./shape
 import ./width { Width }
 
-// Only `check_entry` saves or removes a file, and only a result or a leftover that `clash_among`
-// has found to be no entry.
+// Only `check_entry` saves or removes a file, and only a result or an old level that
+// `clash_among` has found to be no entry.
 claim never uses files except [
   io.make_folders,
   io.lock,
   io.exists,
+  io.list_names,
   io.stat,
   io.stat_no_follow,
   io.read,
@@ -61,6 +62,7 @@ table Outcome  | exit_code: u8 {
 data Job {
   source: Path,
   file_name: Text,
+  out: Path,
   report: Path,
   cleaned: Path,
   leftover: Path? = none,  // NAME.clean.map, if the cleaned level keeps the entry's name instead
@@ -111,19 +113,46 @@ fn report_name_of(file_name: Str) -> Text { "{stem_of(file_name)}.report.txt" }
 fn job_for(file: cli.File, out: Path, keeps_name: Bool) -> Job {
   file_name = file_name_of(file)
   (report, cleaned) = (report_name_of(file_name), "{stem_of(file_name)}.clean.map")
-  job = Job { source: file.path(), file_name, report: "{out}/{report}", cleaned: "{out}/{cleaned}" }
+  job = Job {
+    source: file.path(),
+    file_name,
+    out,
+    report: "{out}/{report}",
+    cleaned: "{out}/{cleaned}",
+  }
+
   if not keeps_name { return job }
   Job { ..job, cleaned: "{out}/{file_name}", leftover: job.cleaned }
 }
 
-// Returns the level that an earlier run saved under its entry's name. Only the report beside it
-// tells it from someone's original. A run that doesn't keep names takes no file for one.
+// Returns the name of the entry whose summary begins this stem's report.
+fn name_in_report(text: [u8], stem: Str) -> Text? {
+  rest = try text.strip_prefix(printf.replace_control_chars(stem))
+  (extension, summary) = rest.cut_bytes(": ")
+  name = "{stem}{try extension.utf8()}"
+  if stem_of(name) == stem and report.starts_with_summary(try summary) { name } else { none }
+}
+
+// Returns the level that an earlier run saved with this job's report, perhaps with another
+// extension. Only that report tells it from someone's original.
 fn kept_level_of(job: Job) -> Path? {
+  claim if succeeds and not job.keeps_name() { result is none }
+
   if not job.keeps_name() or io.stat(job.report)?.kind != :file { return none }
-  text = io.read(job.report)
-  summary = try text.strip_prefix("{printf.replace_control_chars(job.file_name)}: ")
-  if not report.starts_with_summary(summary) { return none }
-  if io.stat_no_follow(job.cleaned)?.kind == :file { job.cleaned } else { none }
+  name = try name_in_report(io.read(job.report), stem_of(job.file_name))
+  path: Path = "{job.out}/{name}"
+  if io.stat_no_follow(path)?.kind == :file { path } else { none }
+}
+
+// True if the entry's own name leads to anything but the kept level.
+fn is_name_taken(job: Job, kept: Path?) -> Bool {
+  if not io.exists(job.cleaned) { return false }
+  earlier = kept?.display() else return true
+  if earlier == job.cleaned.display() { return false }
+
+  // On a disk that ignores case, E1M1.map leads to a kept E1M1.MAP, but isn't listed.
+  not earlier.equals_no_case_ascii(job.cleaned.display())
+    or io.list_names(job.out).has(job.file_name)
 }
 
 data FileId { device: Int, inode: Int }
@@ -163,7 +192,11 @@ fn clash_among(jobs: [Job]) -> Text? {
 
   var outputs = Set<FileId>()
   leftovers = jobs.filter_map(job => job.leftover)
-  for path in jobs.flat_map(job => [job.report, job.cleaned]) + leftovers {
+  kept_levels = jobs.filter_map(job => {
+    kept_level_of(job) catch io.Error { reason: :denied | :invalid, .. } { none }
+  })
+
+  for path in jobs.flat_map(job => [job.report, job.cleaned]) + leftovers + kept_levels {
     if file_at(path) is some(file) { outputs.add(file) }
   }
 
@@ -177,7 +210,7 @@ fn clash_among(jobs: [Job]) -> Text? {
 }
 
 // The old report goes before anything is saved. So if there's a report, the cleaned level beside it
-// is the one that it describes. `saved` holds the levels that this run has saved so far.
+// is the one that it describes. `saved` holds the results of the entries checked so far.
 fn check_entry(job: Job, style: Style, crack_width: Width?, edit saved: Set<FileId>) -> Outcome {
   // A file under the entry's own name is never overwritten, and only goes if it's a kept level.
   claim before io.save(path, _, _) { job.may_replace(path) }
@@ -238,7 +271,7 @@ fn check_entry(job: Job, style: Style, crack_width: Width?, edit saved: Set<File
   text = if job.keeps_name() {
     contents = io.read(job.source)
     kept = kept_level_of(job)
-    if kept is none and io.exists(job.cleaned) {
+    if is_name_taken(job, kept) {
       why = "{job.cleaned.display()} isn't known to be a cleaned level, so move it away"
       return complain("{job.source.display()}: {why}")
     }
@@ -258,7 +291,7 @@ fn check_entry(job: Job, style: Style, crack_width: Width?, edit saved: Set<File
   headline = "{printf.replace_control_chars(job.file_name)}: {found.summary}"
   body = found.crack_list(crack_width) + found.details
   save_results(job, checked.cleaned(), "{headline}\ngrid: {style.grid}\n{body}")
-  if file_at(job.cleaned) is some(file) { saved.add(file) }
+  saved.extend([job.cleaned, job.report].filter_map(file_at))
 
   Console.print(headline)
   for line in found.worst_cracks() { Console.print(line) }
@@ -272,10 +305,9 @@ fn clear_results(job: Job, kept: Path?, saved: Set<FileId>) {
   _ = io.stat(job.cleaned)
   if job.leftover is some(path) { _ = io.stat(path) }
 
-  if kept is some(path) { io.remove(path) }
+  // Another entry's new result can have either level's name, as that of `a.clean.map` does.
+  if kept is some(path) and not is_among(path, saved) { io.remove(path) }
   io.remove(job.report)
-
-  // The leftover of `a.map` has the same name as the new level of an entry `a.clean.map`.
   if job.leftover is some(path) and not is_among(path, saved) { io.remove(path) }
 }
 

@@ -862,6 +862,58 @@ test "a resent entry's old level goes, however its extension was spelled" with s
   })
 }
 
+test "a kept level isn't removed if it's an entry too" with scenarios {
+  with_tool(() => {
+    write_file("sound.MAP", sound())
+    _ = run_command("sound.MAP -o pack --keep-names")
+    had = files_in("pack")
+    file_details.make_symlink("pack/sound.MAP", "other.map")
+    stderr = "brushcheck: other.map would be overwritten, so choose another --out\n"
+    expect run_command("sound.map other.map -o pack --keep-names")
+      == CommandResult { exit_code: 2, stderr }
+    expect files_in("pack") == had
+  })
+}
+
+test "one entry's new report isn't removed as another's kept level" with scenarios {
+  with_tool(() => {
+    for source in ["sound.report.txt", "sound.report.txt.map"] { write_file(source, sound()) }
+    _ = run_command("sound.report.txt -o pack --keep-names")
+    expect run_command("sound.map sound.report.txt.map -o pack --keep-names").exit_code == 0
+    expect read_file("pack/sound.report.txt")?.starts_with("sound.map: kept ") == true
+  })
+}
+
+test "a kept level of another spelling excuses no file in the way, even its hard link"
+    with scenarios {
+  first = each("sound.MAP", "sound")
+  with_tool(() => {
+    write_file(first, sound())
+    _ = run_command("{first} -o pack --keep-names")
+    file_details.make_hard_link("pack/{first}", "pack/sound.map")
+    had = files_in("pack")
+    expect run_command("sound.map -o pack --keep-names")
+      == CommandResult { exit_code: 2, stderr: in_the_way("sound.map", "pack/sound.map") }
+    expect files_in("pack") == had
+  })
+}
+
+test "only the extension's case may change, whether or not the disk ignores case" with scenarios {
+  ignores_case = each(false, true)
+  with_tool(() => {
+    scenarios.main_host().edit_disk(disk => { disk.ignores_case = ignores_case })
+    for source in ["first/sound.MAP", "third/Sound.map"] { write_file(source, world([crate()])) }
+    for source in ["first/sound.MAP", "sound.map"] {
+      expect run_command("{source} -o pack --keep-names").exit_code == 0
+    }
+
+    (exit_code, added) = if ignores_case { (2, "") } else { (0, "Sound.map Sound.report.txt ") }
+    expect run_command("third/Sound.map -o pack --keep-names").exit_code == exit_code
+    expect names_in("pack").join(" ") == "{added}sound.map sound.report.txt"
+    expect read_file("pack/sound.map") == sound()
+  })
+}
+
 table Name | spelling: Str | stem: Str {
   lower    | "a.map"       | "a"
   upper    | "a.MAP"       | "a"
