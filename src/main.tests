@@ -823,6 +823,18 @@ test "a level that can't be saved leaves no report, and can be run again" with s
   })
 }
 
+test "a file that arrives during the check isn't overwritten, or taken for kept" with scenarios {
+  with_tool(() => {
+    _ = run_command("sound.map -o pack --keep-names")
+    scenarios.set_disk_fault(:slow(1s))
+    running = scenarios.start_command("sound.map -o pack --keep-names")
+    scenarios.wait_for(1m, () => read_file("pack/sound.report.txt") is none)
+    write_file("pack/sound.map", doubled())
+    expect running.wait_for_exit(1m) == 2
+    expect files_in("pack") == Map.of_pairs([("sound.map", doubled())])
+  })
+}
+
 test "whatever fails, no kept level outlasts its report, and the run can be repeated"
     with scenarios {
   (first, resent) = (each("sound.map", "sound.MAP"), each(world([crate(), crate()]), "\{"))
