@@ -93,7 +93,8 @@ None.
 - `--corners` lists a face's corners clockwise, as seen from outside.
 
 ### Keeping names
-- A link or a folder is never a kept level, so one under an entry's own name is in its way.
+- A link, a folder or another level's report is never a kept level, so one under an entry's own name
+  is in its way.
 - An entry that's a folder, or whose reading fails, counts as one that can't be opened.
 - A file is in an entry's way if it's there when that entry's turn comes. One that arrives during
   the check isn't overwritten either, and the entry then fails with no report.

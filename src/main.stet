@@ -86,16 +86,19 @@ spec fn Job.has_kept_level(self, path: Path) -> Bool {
   any kept_level_of(job) returned some(kept) { identical(job, self) and identical(path, kept) }
 }
 
-spec fn Job.lost_kept_level(self, saved: Set<FileId>) -> Bool {
+spec fn Job.lost_kept_level(self) -> Bool {
   any kept_level_of(job) returned kept {
-    identical(job, self) and (kept is none or (kept is some(path) and was_cleared(path, saved)))
+    identical(job, self) and (kept is none or (kept is some(path) and was_removed(path)))
   }
 }
 
-// True if the file was removed, or else was found to be one that this run saved.
-spec fn was_cleared(path: Path, saved: Set<FileId>) -> Bool {
-  (any io.remove(removed, _) returned _ { identical(removed, path) })
-    or any is_among(found, files) returned true { identical(found, path) and files == saved }
+spec fn was_removed(file: Path) -> Bool {
+  any io.remove(path, _) returned _ { identical(path, file) }
+}
+
+spec fn was_saved(file: Path, contents: [u8]) -> Bool {
+  (any io.save(path, bytes, _) returned _ { identical(path, file) and bytes == contents })
+    or any io.save_new(path, bytes, _) returned _ { identical(path, file) and bytes == contents }
 }
 
 fn file_name_of(file: cli.File) -> Text {
@@ -141,7 +144,11 @@ fn kept_level_of(job: Job) -> Path? {
   if not job.keeps_name() or io.stat(job.report)?.kind != :file { return none }
   name = try name_in_report(io.read(job.report), stem_of(job.file_name))
   path: Path = "{job.out}/{name}"
-  if io.stat_no_follow(path)?.kind == :file { path } else { none }
+  if io.stat_no_follow(path)?.kind != :file { return none }
+
+  // A level named `a.report.txt` may since have been replaced by the report that `a.map` needs.
+  other_stem = name.strip_suffix(".report.txt") else return path
+  if name_in_report(io.read(path), other_stem) is none { path } else { none }
 }
 
 // True if the entry's own name leads to anything but the kept level.
@@ -210,7 +217,7 @@ fn clash_among(jobs: [Job]) -> Text? {
 }
 
 // The old report goes before anything is saved. So if there's a report, the cleaned level beside it
-// is the one that it describes. `saved` holds the results of the entries checked so far.
+// is the one that it describes. `saved` holds the levels that this run has saved so far.
 fn check_entry(job: Job, style: Style, crack_width: Width?, edit saved: Set<FileId>) -> Outcome {
   // A file under the entry's own name is never overwritten, and only goes if it's a kept level.
   claim before io.save(path, _, _) { job.may_replace(path) }
@@ -230,13 +237,13 @@ fn check_entry(job: Job, style: Style, crack_width: Width?, edit saved: Set<File
 
   // No earlier level is left beside the new report, under either name.
   claim before io.save(_, _, _) {
-    job.leftover is none or (job.leftover is some(path) and was_cleared(path, old saved))
+    job.leftover is none
+      or (any io.remove(path, _) returned _ { job.has_leftover(path) })
+      or any is_among(path, files) returned true { job.has_leftover(path) and files == old saved }
   }
 
-  claim before io.save(_, _, _) { not job.keeps_name() or job.lost_kept_level(old saved) }
-  claim if succeeds and result is :failed and not job.keeps_name() {
-    any io.remove(path, _) returned _ { identical(path, job.cleaned) }
-  }
+  claim before io.save(_, _, _) { not job.keeps_name() or job.lost_kept_level() }
+  claim if succeeds and result is :failed and not job.keeps_name() { was_removed(job.cleaned) }
 
   // The level that's saved is the entry's, and is cleaned just as the report says.
   claim before entry.check(text) {
@@ -249,12 +256,7 @@ fn check_entry(job: Job, style: Style, crack_width: Width?, edit saved: Set<File
         identical(described, checked)
           and used == style
           and width == crack_width
-          and ((any io.save(path, bytes, _) returned _ {
-            identical(path, job.cleaned) and bytes == checked.cleaned()
-          })
-            or any io.save_new(path, bytes, _) returned _ {
-              identical(path, job.cleaned) and bytes == checked.cleaned()
-            })
+          and was_saved(job.cleaned, checked.cleaned())
           and any io.save(path, bytes, _) returned _ {
             identical(path, job.report)
               and bytes.ends_with(found.details.bytes)
@@ -291,7 +293,7 @@ fn check_entry(job: Job, style: Style, crack_width: Width?, edit saved: Set<File
   headline = "{printf.replace_control_chars(job.file_name)}: {found.summary}"
   body = found.crack_list(crack_width) + found.details
   save_results(job, checked.cleaned(), "{headline}\ngrid: {style.grid}\n{body}")
-  saved.extend([job.cleaned, job.report].filter_map(file_at))
+  if file_at(job.cleaned) is some(file) { saved.add(file) }
 
   Console.print(headline)
   for line in found.worst_cracks() { Console.print(line) }
@@ -305,9 +307,10 @@ fn clear_results(job: Job, kept: Path?, saved: Set<FileId>) {
   _ = io.stat(job.cleaned)
   if job.leftover is some(path) { _ = io.stat(path) }
 
-  // Another entry's new result can have either level's name, as that of `a.clean.map` does.
-  if kept is some(path) and not is_among(path, saved) { io.remove(path) }
+  if kept is some(path) { io.remove(path) }
   io.remove(job.report)
+
+  // The leftover of `a.map` has the same name as the new level of an entry `a.clean.map`.
   if job.leftover is some(path) and not is_among(path, saved) { io.remove(path) }
 }
 

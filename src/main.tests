@@ -887,11 +887,15 @@ test "a kept level isn't removed if it's an entry too" with scenarios {
   })
 }
 
-test "one entry's new report isn't removed as another's kept level" with scenarios {
+test "one entry's report isn't removed as another's kept level" with scenarios {
+  runs = each("sound.map sound.report.txt.map", "sound.map,sound.report.txt")
   with_tool(() => {
     for source in ["sound.report.txt", "sound.report.txt.map"] { write_file(source, sound()) }
-    _ = run_command("sound.report.txt -o pack --keep-names")
-    expect run_command("sound.map sound.report.txt.map -o pack --keep-names").exit_code == 0
+    for _ in 0..2 {
+      expect run_command("sound.report.txt -o pack --keep-names").exit_code == 0
+    }
+
+    for entries in runs.split(',') { _ = run_command("{entries} -o pack --keep-names") }
     expect read_file("pack/sound.report.txt")?.starts_with("sound.map: kept ") == true
   })
 }
