@@ -209,13 +209,10 @@ fn Reader.quoted(edit self, if_missing: Mistake) -> List<u8> {
   }
 
   @expect_byte('"', if_missing)
-  prove every at in old @at..@at - 1 { is_safe_to_skip(@text, at) }
   prove every at in old @at..@at { not is_brace_at_line_start(@text, at) }
   rest = @text[@at..]
   size = closing_quote(rest) else fail @error(:open_quote)
   for at in @at..@at + size {
-    invariant every passed in @at..at { not is_brace_at_line_start(@text, passed) }
-
     if @text[at] is '{' | '}' and starts_line(@text, at) { fail @error(:runaway_quote) }
   }
 
