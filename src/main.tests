@@ -1009,3 +1009,154 @@ test "whatever came before, no kept level outlasts its report" (steps: Steps) wi
     }
   })
 }
+
+// As some editors write them, with 64.000 for 64.
+fn with_decimals(line: Str) -> Text {
+  (points, rest) = line.cut_last(')')
+  words = points.words().map(word => if word is "(" | ")" { "{word}" } else { "{word}.000" })
+  "{words.join(" ")} ){rest else ""}"
+}
+
+test "useless faces and empty blocks go, and the rest keeps its spelling" with scenarios {
+  needed = cube_lines(0, 64).map(line => with_decimals(line))
+  useless = [
+    "( 0 0 0 ) ( 1 1 1 ) ( 2 2 2 )",
+    "( 0 5 5 ) ( 0 9 5 ) ( 0 5 9 )",
+    "( 128 0 0 ) ( 128 0 1 ) ( 64 64 0 )",
+  ].map(points => with_decimals("{points} stone 0 0 0 1 1\n"))
+  text = world([needed + useless, cube_lines(256, 128), box_lines([128, 0, 8], [192, 64, 8])])
+  summary = "kept 1 of 3 blocks; found 2 empty blocks, 3 useless faces"
+  with_tool(() => {
+    expect_printed(text, "", summary)
+    expect read_file("out/entry.clean.map") == world([needed])
+    expect read_file("out/entry.report.txt") == """
+      entry.map: {summary}
+      grid: 1
+
+      entity 0, block 0 (line 3)
+        removed the stone face on line 10: its three points are in a line
+        removed the stone face on line 11: it repeats the plane on line 4
+        removed the stone face on line 12: it cuts nothing off
+
+      entity 0, block 1 (line 14)
+        removed: empty, since no point is inside all of its planes
+
+      entity 0, block 2 (line 22)
+        removed: empty, since it has no thickness
+
+      """
+
+    stdout = "entry.clean.map: kept 1 of 1 block; found 7 off-grid corners\n"
+    expect run_command("out/entry.clean.map -g 128 -o again")
+      == CommandResult { exit_code: 1, stdout }
+    expect read_file("again/entry.clean.clean.map") == world([needed])
+  })
+}
+
+test "a buried block that has a copy only goes in a second cleaning" with scenarios {
+  (inner, outer) = (cube_lines(16, 32), cube_lines(0, 128))
+  summary = "kept 2 of 3 blocks; found 1 duplicate block, 1 buried block"
+  with_tool(() => {
+    expect_printed(world([inner, inner, outer]), "", summary)
+    expect read_file("out/entry.clean.map") == world([inner, outer])
+    expect read_file("out/entry.report.txt") == """
+      entry.map: {summary}
+      grid: 1
+
+      entity 0, block 0 (line 3)
+        buried in entity 0, block 2 (line 19): kept, since one of a set of identical blocks always is
+
+      entity 0, block 1 (line 11)
+        removed: identical to entity 0, block 0 (line 3)
+
+      """
+
+    stdout = "entry.clean.map: kept 1 of 2 blocks; found 1 buried block\n"
+    expect run_command("out/entry.clean.map -g 128 -o again")
+      == CommandResult { exit_code: 1, stdout }
+    expect read_file("again/entry.clean.clean.map") == world([outer])
+  })
+}
+
+test "a coordinate may be anything that fits in 64 bits" with scenarios {
+  most = Int.max_value()
+  everything = cube_lines(Int.min_value(), most)
+  with_tool(() => {
+    write_file("over.map", world([cube_lines(0, most)]).replace("{most}", "9223372036854775808"))
+    write_file("far.map", world([everything, cube_lines(most - 1, most)]))
+    stdout = "far.map: kept 1 of 2 blocks; found 1 buried block\n"
+    reason = "over.map: line 5: a coordinate doesn't fit in 64 bits\n"
+    expect run_command("over.map far.map --out out")
+      == CommandResult { exit_code: 2, stdout, stderr: "brushcheck: {reason}" }
+    expect files_in("out") == Map.of_pairs([
+      ("over.report.txt", "not checked: {reason}"),
+      ("far.clean.map", world([everything])),
+      (
+        "far.report.txt",
+        "{stdout}grid: 1\n\nentity 0, block 1 (line 11)\n"
+          + "  removed: buried in entity 0, block 0 (line 3)\n",
+      ),
+    ])
+  })
+}
+
+test "a corner that's halfway between two grid points is near the greater" with scenarios {
+  var wedge = box_lines([-8, 0, -8], [1, 32, 0], "wood")
+  wedge[5] = "( 0 0 0 ) ( 0 1 0 ) ( 2 0 -1 ) wood 0 0 0 1 1\n"
+  text = world([wedge, box_lines([1, 0, -8], [64, 32, -1])])
+  summary = "kept 2 of 2 blocks; found 2 off-grid corners, 2 cracks"
+  blocks = "of entity 0, block 0 (line 3) misses entity 0, block 1 (line 11)"
+  lines = "  gap of 0.500 near 1 0 0: corner (1, 0, -1/2) {blocks}\n"
+    + "  gap of 0.500 near 1 32 0: corner (1, 32, -1/2) {blocks}\n"
+  with_tool(() => {
+    expect_printed(text, "--cracks 016.0", summary, lines)
+    expect read_file("out/entry.clean.map") == text
+    expect read_file("out/entry.report.txt") == """
+      entry.map: {summary}
+      grid: 1
+      crack width: 16.000
+      {lines}
+      entity 0, block 0 (line 3)
+        off-grid corner (1, 0, -1/2)
+        off-grid corner (1, 32, -1/2)
+
+      """
+  })
+}
+
+test "a clash among later entries stops the first one too" with scenarios {
+  with_tool(() => {
+    write_file("first/start.map", sound())
+    write_file("second/Start.map", doubled())
+    shared = "first/start.map and second/Start.map would share a report, so rename one"
+    expect run_command("sound.map first/start.map second/Start.map --out out")
+      == CommandResult { exit_code: 2, stderr: "brushcheck: {shared}\n" }
+    expect names_in("out").is_empty()
+
+    overwritten = "first/start.map would be overwritten, so choose another --out"
+    expect run_command("sound.map first/start.map --out first --keep-names")
+      == CommandResult { exit_code: 2, stderr: "brushcheck: {overwritten}\n" }
+    expect files_in("first") == Map.of_pairs([("start.map", sound())])
+  })
+}
+
+test "a.clean.map and a.map each keep their own cleaned level in a new pack" with scenarios {
+  (first, second) = (cube_lines(0, 64), cube_lines(64, 128))
+  with_tool(() => {
+    write_file("a.clean.map", world([first, second, first]))
+    write_file("a.map", world([first, first]))
+    expect run_command("a.clean.map a.map --out pack --keep-names") == CommandResult {
+      exit_code: 1,
+      stdout: "a.clean.map: kept 2 of 3 blocks; found 1 duplicate block\n"
+        + "a.map: kept 1 of 2 blocks; found 1 duplicate block\n",
+    }
+
+    expect names_in("pack") == ["a.clean.map", "a.clean.report.txt", "a.map", "a.report.txt"]
+    expect read_file("pack/a.clean.map") == world([first, second])
+    expect read_file("pack/a.map") == world([first])
+    expect run_command("pack/a.clean.map pack/a.map --out look") == CommandResult {
+      stdout: "a.clean.map: kept 2 of 2 blocks; found no problems\n"
+        + "a.map: kept 1 of 1 block; found no problems\n",
+    }
+  })
+}
