@@ -5,6 +5,7 @@ import printf
 import system
 import unicode
 import ./entry
+import ./file_names { clean_map_name_of, report_name_of, stem_of, stem_of_report }
 import ./level
 import ./report { Style }
 import ./shape
@@ -29,7 +30,7 @@ claim never uses io.save except [check_entry]
 claim never uses io.save_new except [check_entry]
 claim never uses io.remove except [check_entry]
 
-claim before check_entry(job, _, _, _) {
+claim before check_entry(job, _, _) {
   any clash_among(jobs) returned none {
     any cleared in jobs { identical(cleared, job) }
   }
@@ -106,16 +107,9 @@ fn file_name_of(file: cli.File) -> Text {
   after else before
 }
 
-fn stem_of(file_name: Str) -> Str {
-  (stem, extension) = file_name.cut_last('.')
-  if extension is some(letters) and letters.equals_no_case_ascii("map") { stem } else { file_name }
-}
-
-fn report_name_of(file_name: Str) -> Text { "{stem_of(file_name)}.report.txt" }
-
 fn job_for(file: cli.File, out: Path, keeps_name: Bool) -> Job {
   file_name = file_name_of(file)
-  (report, cleaned) = (report_name_of(file_name), "{stem_of(file_name)}.clean.map")
+  (report, cleaned) = (report_name_of(file_name), clean_map_name_of(file_name))
   job = Job {
     source: file.path(),
     file_name,
@@ -128,27 +122,19 @@ fn job_for(file: cli.File, out: Path, keeps_name: Bool) -> Job {
   Job { ..job, cleaned: "{out}/{file_name}", leftover: job.cleaned }
 }
 
-// Returns the name of the entry whose summary begins this stem's report.
-fn name_in_report(text: [u8], stem: Str) -> Text? {
-  rest = try text.strip_prefix(printf.replace_control_chars(stem))
-  (extension, summary) = rest.cut_bytes(": ")
-  name = "{stem}{try extension.utf8()}"
-  if stem_of(name) == stem and report.starts_with_summary(try summary) { name } else { none }
-}
-
 // Returns the level that an earlier run saved with this job's report, perhaps with another
 // extension. Only that report tells it from someone's original.
 fn kept_level_of(job: Job) -> Path? {
   claim if succeeds and not job.keeps_name() { result is none }
 
   if not job.keeps_name() or io.stat(job.report)?.kind != :file { return none }
-  name = try name_in_report(io.read(job.report), stem_of(job.file_name))
+  name = try report.name_in_headline(io.read(job.report), stem_of(job.file_name))
   path: Path = "{job.out}/{name}"
   if io.stat_no_follow(path)?.kind != :file { return none }
 
   // A level named `a.report.txt` may since have been replaced by the report that `a.map` needs.
-  other_stem = name.strip_suffix(".report.txt") else return path
-  if name_in_report(io.read(path), other_stem) is none { path } else { none }
+  other_stem = stem_of_report(name) else return path
+  if report.name_in_headline(io.read(path), other_stem) is none { path } else { none }
 }
 
 // True if the entry's own name leads to anything but the kept level.
@@ -218,7 +204,7 @@ fn clash_among(jobs: [Job]) -> Text? {
 
 // The old report goes before anything is saved. So if there's a report, the cleaned level beside it
 // is the one that it describes. `saved` holds the levels that this run has saved so far.
-fn check_entry(job: Job, style: Style, crack_width: Width?, edit saved: Set<FileId>) -> Outcome {
+fn check_entry(job: Job, style: Style, edit saved: Set<FileId>) -> Outcome {
   // A file under the entry's own name is never overwritten, and only goes if it's a kept level.
   claim before io.save(path, _, _) { job.may_replace(path) }
   claim before io.save_new(path, _, _) { identical(path, job.cleaned) }
@@ -252,19 +238,12 @@ fn check_entry(job: Job, style: Style, crack_width: Width?, edit saved: Set<File
 
   claim if succeeds and result is not :failed {
     any entry.check(_) returned checked {
-      any report.report_on(described, used, width) returned found {
+      any report.report_on(_, described, used) returned found {
         identical(described, checked)
           and used == style
-          and width == crack_width
           and was_saved(job.cleaned, checked.cleaned())
-          and any io.save(path, bytes, _) returned _ {
-            identical(path, job.report)
-              and bytes.ends_with(found.details.bytes)
-              and any report.Report.crack_list(listed, asked) returned list {
-                listed == found
-                  and asked == crack_width
-                  and bytes.ends_with(list.bytes + found.details.bytes)
-              }
+          and any report.Report.saved_text(worded) returned text {
+            worded == found and was_saved(job.report, text.bytes)
           }
       }
     }
@@ -289,14 +268,11 @@ fn check_entry(job: Job, style: Style, crack_width: Width?, edit saved: Set<File
     return refuse(job, "{job.source.display()}: line {e.line}: {e.mistake.message}")
   }
 
-  found = report.report_on(checked, style, crack_width)
-  headline = "{printf.replace_control_chars(job.file_name)}: {found.summary}"
-  body = found.crack_list(crack_width) + found.details
-  save_results(job, checked.cleaned(), "{headline}\ngrid: {style.grid}\n{body}")
+  found = report.report_on(job.file_name, checked, style)
+  save_results(job, checked.cleaned(), found.saved_text())
   if file_at(job.cleaned) is some(file) { saved.add(file) }
 
-  Console.print(headline)
-  for line in found.worst_cracks() { Console.print(line) }
+  for line in found.printed_lines() { Console.print(line) }
   if found.has_problems { :has_problems } else { :sound }
 }
 
@@ -334,7 +310,7 @@ fn save_results(job: Job, cleaned: [u8], report_text: Str) {
 // An earlier run's cleaned level mustn't be taken for this one's. A kept one has already gone.
 fn refuse(job: Job, reason: Str) -> Outcome {
   if not job.keeps_name() { io.remove(job.cleaned) }
-  io.save(job.report, "not checked: {printf.replace_control_chars(reason)}\n")
+  io.save(job.report, report.not_checked_text(reason))
   complain(reason)
 }
 
@@ -345,11 +321,11 @@ fn complain(message: Str) -> Outcome {
 
 fn run(options: Options) -> u8 {
   claim clash_among.calls.size <= 1  // So it sees all of the entries that get checked, together.
-  claim before check_entry(_, style, width, _) {
-    style.grid == options.grid and width == options.cracks
+  claim before check_entry(_, style, _) {
+    style.grid == options.grid and style.crack_width == options.cracks
   }
 
-  claim before check_entry(job, _, _, _) { options.keep_names or job.leftover is none }
+  claim before check_entry(job, _, _) { options.keep_names or job.leftover is none }
 
   out = options.out.path()
   jobs = options.entries.map(file => job_for(file, out, options.keep_names))
@@ -357,10 +333,10 @@ fn run(options: Options) -> u8 {
   _lock = io.lock(out)  // Two runs at once could pair one's report with the other's level.
   if clash_among(jobs) is some(clash) { return complain(clash).exit_code }
 
-  style = Style { grid: options.grid, lists_corners: options.corners }
+  style = Style { grid: options.grid, lists_corners: options.corners, crack_width: options.cracks }
   var exit_code: u8 = 0, saved = Set<FileId>()
   for job in jobs {
-    outcome = check_entry(job, style, options.cracks, edit saved) catch e { complain(e.unquoted()) }
+    outcome = check_entry(job, style, edit saved) catch e { complain(e.unquoted()) }
     exit_code = max(exit_code, outcome.exit_code)
   }
 

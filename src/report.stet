@@ -1,22 +1,92 @@
-// Words what was found in an entry.
+// Words what was found in an entry. This is the only module that knows a report's form.
 part proofs/report
 
 import printf
 import ./cracks { Crack, cracks_in }
 import ./entry { Entry }
 import ./fate { Fate }
+import ./file_names { stem_of }
 import ./level { Face, Span }
 import ./shape { Grid, Shape, is_grid_point, snapped }
 import ./space { Point, point_text }
 import ./width { Width }
 
-pub data Style { grid: Grid = 1, lists_corners: Bool = false }
+// What the command line asks of a report. Cracks are only looked for if there's a width.
+pub data Style { grid: Grid = 1, lists_corners: Bool = false, crack_width: Width? = none }
 
 pub data Report {
+  file_name: Text,  // The entry's, without its folders.
+  style: Style,
   summary: Text,            // One line.
   cracks: List<Text> = [],  // A line for each, worst first.
   details: Text,
   has_problems: Bool,
+}
+
+// What's saved for an entry that has been checked.
+pub fn Report.saved_text(self) -> Text {
+  claim result.bytes.ends_with(@details.bytes)
+  claim if @style.crack_width is not none {
+    result.bytes.ends_with(@cracks.flat_map(line => line.bytes + "\n".bytes) + @details.bytes)
+  }
+
+  "{@headline()}\ngrid: {@style.grid}\n{@crack_list()}{@details}"
+}
+
+// What's saved for an entry that couldn't be checked.
+pub fn not_checked_text(reason: Str) -> Text {
+  "not checked: {printf.replace_control_chars(reason)}\n"
+}
+
+const cracks_printed = 5
+
+// The headline, and then the worst cracks.
+pub fn Report.printed_lines(self) -> List<Text> {
+  var lines: List<Text> = [@headline()]
+  lines.extend(@cracks.first_items(cracks_printed))
+  more = @cracks.size - cracks_printed
+  if more > 0 { lines.push("  and {more.with_commas()} more") }
+  lines
+}
+
+fn Report.crack_list(self) -> Text {
+  claim if @style.crack_width is not none {
+    result.bytes.ends_with(@cracks.flat_map(line => line.bytes + "\n".bytes))
+  }
+
+  width = @style.crack_width else return ""
+  var list = ""
+  for line in @cracks { list.add("{line}\n") }
+
+  "crack width: {width}\n{list}"
+}
+
+// A report's first line. `name_in_headline` reads it back, from reports that older versions saved
+// too, so take care in changing its form or the summary's.
+fn Report.headline(self) -> Text { "{printf.replace_control_chars(@file_name)}: {@summary}" }
+
+// Returns the entry's file name, if the text begins with a headline for an entry that has this
+// stem. With `--keep-names`, the file of that name is taken for a kept level, and is removed.
+pub fn name_in_headline(text: [u8], stem: Str) -> Text? {
+  // A headline doesn't show a name's control characters, so only the extension is read from it.
+  rest = try text.strip_prefix(printf.replace_control_chars(stem))
+  (extension, after_name) = rest.cut_bytes(": ")
+  name = "{stem}{try extension.utf8()}"
+  if stem_of(name) != stem { return none }
+
+  summary = try (try after_name).cut('\n').0.utf8()
+  words = summary.split(' ').list()
+  if words is ["kept", _, "of", _, "block;" | "blocks;", "found", _, ..] { name } else { none }
+}
+
+fn summary_of(entry: Entry, counts: Map<Finding, Int>) -> Text {
+  kept = entry.fates.count(fate => fate.stays())
+  found = Finding.all.filter_map(finding => {
+    counts.get(finding).map(count => count.with_noun(finding.one, finding.many))
+  })
+
+  problems = if found.is_empty() { "no problems" } else { found.join(", ") }
+  "kept {kept.with_commas()} of {entry.shapes.size.with_noun("block", "blocks")}; found {problems}"
 }
 
 table Finding  | one: Str           | many: Str {
@@ -33,7 +103,9 @@ table Finding  | one: Str           | many: Str {
 type Remark { finding: Finding, text: Text, removed: Span? = none }
   claim @text.starts_with("removed") == (@removed is not none)
 
-pub fn report_on(entry: Entry, style: Style, crack_width: Width? = none) -> Report {
+pub fn report_on(file_name: Str, entry: Entry, style: Style) -> Report {
+  claim result.style == style
+
   // Each block's remarks are listed under its name, and no line is added or lost, whether or not
   // cracks are asked for.
   claim if emptied_lines(entry) returns rest {
@@ -41,7 +113,7 @@ pub fn report_on(entry: Entry, style: Style, crack_width: Width? = none) -> Repo
   }
 
   // Each crack gets its line, in order, and there are no others.
-  claim if crack_width is some(width) {
+  claim if style.crack_width is some(width) {
     if cracks_in(entry, style.grid, width) returns found {
       are_lines_of(result.cracks, entry, found)
     }
@@ -53,7 +125,7 @@ pub fn report_on(entry: Entry, style: Style, crack_width: Width? = none) -> Repo
   for at, shape in entry.shapes {
     remarks = remarks_on(entry, at, style.grid)
     for remark in remarks { counts.increment(remark.finding) }
-    text = section_on(shape, remarks, style)
+    text = section_on(shape, remarks, style.lists_corners)
     proof sections_stay(details.bytes, entry, at, style, [], text.bytes)
     details.add(text)
   }
@@ -62,9 +134,11 @@ pub fn report_on(entry: Entry, style: Style, crack_width: Width? = none) -> Repo
   proof sections_stay(details.bytes, entry, entry.shapes.size, style, [], ending.bytes)
   details.add(ending)
 
-  cracks = if crack_width is some(width) { crack_lines(entry, style.grid, width) } else { [] }
+  cracks = style.crack_width.map(width => crack_lines(entry, style.grid, width)) else []
   if not cracks.is_empty() { counts[:crack] = cracks.size }
   Report {
+    file_name,
+    style,
     summary: summary_of(entry, counts),
     cracks,
     details,
@@ -78,19 +152,19 @@ spec fn has_sections(text: [u8], entry: Entry, count: Size, style: Style, rest: 
 
   if count == 0 { return text == rest }
   if remarks_on(entry, count - 1, style.grid) returns remarks
-      and section_on(entry.shapes[count - 1], remarks, style) returns last {
+      and section_on(entry.shapes[count - 1], remarks, style.lists_corners) returns last {
     has_sections(text, entry, count - 1, style, last.bytes + rest)
   }
 }
 
-fn section_on(shape: Shape, remarks: [Remark], style: Style) -> Text {
+fn section_on(shape: Shape, remarks: [Remark], lists_corners: Bool) -> Text {
   claim if name_of(shape) returns name and outline_lines(shape) returns outline {
-    lines = remarks.map(remark => remark.text) + if style.lists_corners { outline } else { [] }
+    lines = remarks.map(remark => remark.text) + if lists_corners { outline } else { [] }
     result.bytes == if lines.is_empty() { [] } else { section_of(name, lines) }
   }
 
   var lines = remarks.map(remark => remark.text)
-  if style.lists_corners { lines.append(outline_lines(shape)) }
+  if lists_corners { lines.append(outline_lines(shape)) }
   if lines.is_empty() { "" } else { section(name_of(shape), lines) }
 }
 
@@ -106,22 +180,6 @@ fn section(name: Str, lines: [Text]) -> Text {
   for line in lines { text.add("  {line}\n") }
 
   text
-}
-
-fn summary_of(entry: Entry, counts: Map<Finding, Int>) -> Text {
-  kept = entry.fates.count(fate => fate.stays())
-  found = Finding.all.filter_map(finding => {
-    counts.get(finding).map(count => count.with_noun(finding.one, finding.many))
-  })
-
-  problems = if found.is_empty() { "no problems" } else { found.join(", ") }
-  "kept {kept.with_commas()} of {entry.shapes.size.with_noun("block", "blocks")}; found {problems}"
-}
-
-// True if the first line has the form that `summary_of` gives it.
-pub fn starts_with_summary(text: [u8]) -> Bool {
-  line = text.cut('\n').0.utf8() else return false
-  line.split(' ').list() is ["kept", _, "of", _, "block;" | "blocks;", "found", _, ..]
 }
 
 spec fn said_to_be_removed(remarks: [Remark]) -> [Span] {
@@ -266,29 +324,6 @@ fn crack_line(shapes: [Shape], crack: Crack) -> Text {
     :gap(gap) => "  gap of {Width.covering(gap)} {place} misses {name_of(shapes[crack.other])}"
     :seam => "  seam {place} rests on {name_of(shapes[crack.other])}"
   }
-}
-
-// What a saved report has between its grid and its sections.
-pub fn Report.crack_list(self, crack_width: Width?) -> Text {
-  claim if crack_width is not none {
-    result.bytes.ends_with(@cracks.flat_map(line => line.bytes + "\n".bytes))
-  }
-
-  width = crack_width else return ""
-  var list = ""
-  for line in @cracks { list.add("{line}\n") }
-
-  "crack width: {width}\n{list}"
-}
-
-const cracks_printed = 5
-
-// The lines that are printed under the summary.
-pub fn Report.worst_cracks(self) -> List<Text> {
-  var lines = copy @cracks.first_items(cracks_printed)
-  more = @cracks.size - lines.size
-  if more > 0 { lines.push("  and {more.with_commas()} more") }
-  lines
 }
 
 // A game may refuse to load a door or a lift that has no blocks.

@@ -1,10 +1,17 @@
 import ./samples { class_text, cube_lines, entity_text, key_line }
 
-fn report(text: Str, style: Style = Style {}) -> Report { report_on(entry.check(text), style) }
+fn report(text: Str, style: Style = Style {}) -> Report {
+  report_on("a.map", entry.check(text), style)
+}
 
 test "a sound level has no problems" {
-  expect report(entity_text([cube_lines(0, 8)]))
-    == Report { summary: "kept 1 of 1 block; found no problems", details: "", has_problems: false }
+  expect report(entity_text([cube_lines(0, 8)])) == Report {
+    file_name: "a.map",
+    style: Style {},
+    summary: "kept 1 of 1 block; found no problems",
+    details: "",
+    has_problems: false,
+  }
 }
 
 test "a block that goes is told why, and its corners don't count" {
@@ -113,8 +120,17 @@ test "every corner and face can be listed" {
 test "only cracks after the fifth are counted as more" {
   (count, printed, last) = each((1, 1, "0"), (5, 5, "4"), (1209, 6, "  and 1,204 more"))
   cracks = List.filled_by(count, at => "{at}")
-  lines = Report { summary: "", cracks, details: "", has_problems: true }.worst_cracks()
+  lines = Report { ..report(entity_text([])), cracks }.printed_lines()[1..]
   expect lines.size == printed and lines.last() == last
+}
+
+test "an entry's name is read back from its report, but only if it was checked" (stem: Text) {
+  checked = entry.check(entity_text([cube_lines(0, 8), cube_lines(0, 8)]))
+  for name in ["{stem}.map", "{stem}.MAP", "{stem}"] {
+    text = report_on(name, checked, Style {}).saved_text()
+    expect name_in_headline(text, stem_of(name)) == name
+    expect name_in_headline(not_checked_text("{name}: it's a folder"), stem_of(name)) is none
+  }
 }
 
 // A face or a brace, and how it's laid out. It has a line to itself if it and the piece before it

@@ -15,7 +15,7 @@ proof fn sections_stay(
 
   if count > 0
       and remarks_on(entry, count - 1, style.grid) returns remarks
-      and section_on(entry.shapes[count - 1], remarks, style) returns last {
+      and section_on(entry.shapes[count - 1], remarks, style.lists_corners) returns last {
     sections_stay(text, entry, count - 1, style, last.bytes + rest, more)
   }
 }
