@@ -7,12 +7,12 @@ import unicode
 import ./entry
 import ./file_names { clean_map_name_of, report_name_of, stem_of, stem_of_report }
 import ./level
-import ./report { Style }
+import ./report { Report, Style }
 import ./shape
 import ./width { Width }
 
-// Only `check_entry` saves or removes a file, and only a result or an old level that
-// `clash_among` has found to be no entry.
+// Only the two ways of saving change a file, and each claims which files those may be. Neither
+// starts until `clash_among` has found that none of them is an entry.
 claim never uses files except [
   io.make_folders,
   io.lock,
@@ -26,15 +26,11 @@ claim never uses files except [
   io.remove,
 ]
 
-claim never uses io.save except [check_entry]
-claim never uses io.save_new except [check_entry]
-claim never uses io.remove except [check_entry]
-
-claim before check_entry(job, _, _) {
-  any clash_among(jobs) returned none {
-    any cleared in jobs { identical(cleared, job) }
-  }
-}
+claim never uses io.save except [check_to_clean_map, check_to_own_name]
+claim never uses io.save_new except [check_to_own_name]
+claim never uses io.remove except [check_to_clean_map, check_to_own_name]
+claim before check_to_clean_map(job, _) { job.has_no_clash(:clean_map) }
+claim before check_to_own_name(job, _, _) { job.has_no_clash(:own_name) }
 
 // Checks the blocks of Quake .map files. For each NAME.map, it writes NAME.report.txt and
 // NAME.clean.map.
@@ -60,27 +56,49 @@ table Outcome  | exit_code: u8 {
   failed       | 2
 }
 
+// What a run calls its cleaned levels. Each naming has its own way of saving.
+type Naming = clean_map | own_name
+
+// An entry, and the places in the output folder where its results may be.
 data Job {
   source: Path,
   file_name: Text,
   out: Path,
-  report: Path,
-  cleaned: Path,
-  leftover: Path? = none,  // NAME.clean.map, if the cleaned level keeps the entry's name instead
+  report: Path,     // NAME.report.txt
+  clean_map: Path,  // NAME.clean.map
+  own_name: Path,   // The entry's own file name, which is only used with --keep-names.
 }
 
-fn Job.keeps_name(self) -> Bool { @leftover is not none }
-
-spec fn Job.may_replace(self, path: Path) -> Bool {
-  identical(path, @report) or (identical(path, @cleaned) and not @keeps_name())
-}
-
-spec fn Job.has_leftover(self, path: Path) -> Bool {
-  @leftover is some(leftover) and identical(path, leftover)
+spec fn Job.has_no_clash(self, naming: Naming) -> Bool {
+  any clash_among(jobs, searched) returned none {
+    searched == naming and any job in jobs { identical(job, self) }
+  }
 }
 
 spec fn Job.was_read(self) -> Bool {
   any io.read(path, _) returned _ { identical(path, @source) }
+}
+
+spec fn Job.was_read_as(self, text: [u8]) -> Bool {
+  any io.read(path, _) returned bytes { identical(path, @source) and bytes == text }
+}
+
+// True if a report and a level, at `level`, were saved from one checking of an entry.
+spec fn Job.saved_results(self, level: Path, style: Style) -> Bool {
+  any entry.check(_) returned checked {
+    any report.report_on(_, described, used) returned found {
+      identical(described, checked)
+        and used == style
+        and was_saved(level, checked.cleaned())
+        and any Report.saved_text(worded) returned text {
+          worded == found and was_saved(@report, text.bytes)
+        }
+    }
+  }
+}
+
+spec fn Job.saved_report(self) -> Bool {
+  any io.save(path, _, _) returned _ { identical(path, @report) }
 }
 
 spec fn Job.has_kept_level(self, path: Path) -> Bool {
@@ -93,6 +111,11 @@ spec fn Job.lost_kept_level(self) -> Bool {
   }
 }
 
+spec fn Job.lost_clean_map(self, saved: Set<FileId>) -> Bool {
+  was_removed(@clean_map)
+    or any is_among(path, files) returned true { identical(path, @clean_map) and files == saved }
+}
+
 spec fn was_removed(file: Path) -> Bool {
   any io.remove(path, _) returned _ { identical(path, file) }
 }
@@ -102,32 +125,23 @@ spec fn was_saved(file: Path, contents: [u8]) -> Bool {
     or any io.save_new(path, bytes, _) returned _ { identical(path, file) and bytes == contents }
 }
 
-fn file_name_of(file: cli.File) -> Text {
+fn Job.new(file: cli.File, out: Path) -> Job {
   (before, after) = file.text().cut_last('/')
-  after else before
-}
-
-fn job_for(file: cli.File, out: Path, keeps_name: Bool) -> Job {
-  file_name = file_name_of(file)
-  (report, cleaned) = (report_name_of(file_name), clean_map_name_of(file_name))
-  job = Job {
+  file_name = after else before
+  Job {
     source: file.path(),
     file_name,
     out,
-    report: "{out}/{report}",
-    cleaned: "{out}/{cleaned}",
+    report: "{out}/{report_name_of(file_name)}",
+    clean_map: "{out}/{clean_map_name_of(file_name)}",
+    own_name: "{out}/{file_name}",
   }
-
-  if not keeps_name { return job }
-  Job { ..job, cleaned: "{out}/{file_name}", leftover: job.cleaned }
 }
 
 // Returns the level that an earlier run saved with this job's report, perhaps with another
 // extension. Only that report tells it from someone's original.
 fn kept_level_of(job: Job) -> Path? {
-  claim if succeeds and not job.keeps_name() { result is none }
-
-  if not job.keeps_name() or io.stat(job.report)?.kind != :file { return none }
+  if io.stat(job.report)?.kind != :file { return none }
   name = try report.name_in_headline(io.read(job.report), stem_of(job.file_name))
   path: Path = "{job.out}/{name}"
   if io.stat_no_follow(path)?.kind != :file { return none }
@@ -139,12 +153,12 @@ fn kept_level_of(job: Job) -> Path? {
 
 // True if the entry's own name leads to anything but the kept level.
 fn is_name_taken(job: Job, kept: Path?) -> Bool {
-  if not io.exists(job.cleaned) { return false }
+  if not io.exists(job.own_name) { return false }
   earlier = kept?.display() else return true
-  if earlier == job.cleaned.display() { return false }
+  if earlier == job.own_name.display() { return false }
 
   // On a disk that ignores case, E1M1.map leads to a kept E1M1.MAP, but isn't listed.
-  not earlier.equals_no_case_ascii(job.cleaned.display())
+  not earlier.equals_no_case_ascii(job.own_name.display())
     or io.list_names(job.out).has(job.file_name)
 }
 
@@ -166,7 +180,7 @@ fn is_among(path: Path, files: Set<FileId>) -> Bool {
 fn key_of(name: Str) -> Text { unicode.name_key("/{name}/") }
 
 // Says why the run would write over an entry, or over another entry's results, if it would.
-fn clash_among(jobs: [Job]) -> Text? {
+fn clash_among(jobs: [Job], naming: Naming) -> Text? {
   var taken = Map<Text, Size>()
   for at, job in jobs {
     first = taken.get_or_insert(key_of(report_name_of(job.file_name)), at)
@@ -177,19 +191,26 @@ fn clash_among(jobs: [Job]) -> Text? {
   }
 
   for job in jobs {
-    if job.keeps_name() and taken.get(key_of(job.file_name)) is some(at) {
+    if naming is :own_name and taken.get(key_of(job.file_name)) is some(at) {
       other = jobs[at].source.display()
       return "{job.source.display()} has the name of the report on {other}, so rename one"
     }
   }
 
   var outputs = Set<FileId>()
-  leftovers = jobs.filter_map(job => job.leftover)
-  kept_levels = jobs.filter_map(job => {
-    kept_level_of(job) catch io.Error { reason: :denied | :invalid, .. } { none }
-  })
+  paths = match naming {
+    :clean_map => jobs.flat_map(job => [job.report, job.clean_map])
+    :own_name => {
+      kept_levels = jobs.filter_map(job => {
+        kept_level_of(job) catch io.Error { reason: :denied | :invalid, .. } { none }
+      })
 
-  for path in jobs.flat_map(job => [job.report, job.cleaned]) + leftovers + kept_levels {
+      new_results = jobs.flat_map(job => [job.report, job.own_name])
+      new_results + jobs.map(job => job.clean_map) + kept_levels
+    }
+  }
+
+  for path in paths {
     if file_at(path) is some(file) { outputs.add(file) }
   }
 
@@ -202,116 +223,116 @@ fn clash_among(jobs: [Job]) -> Text? {
   none
 }
 
-// The old report goes before anything is saved. So if there's a report, the cleaned level beside it
-// is the one that it describes. `saved` holds the levels that this run has saved so far.
-fn check_entry(job: Job, style: Style, edit saved: Set<FileId>) -> Outcome {
-  // A file under the entry's own name is never overwritten, and only goes if it's a kept level.
-  claim before io.save(path, _, _) { job.may_replace(path) }
-  claim before io.save_new(path, _, _) { identical(path, job.cleaned) }
+// The usual way, which saves the level as NAME.clean.map. The old report is the first to go and the
+// new one is the last to come, so a report is never beside a NAME.clean.map from another run.
+fn check_to_clean_map(job: Job, style: Style) -> Outcome {
+  claim before io.save(path, _, _) {
+    identical(path, job.report) or identical(path, job.clean_map)
+  }
+
   claim before io.remove(path, _) {
-    job.may_replace(path) or job.has_leftover(path) or job.has_kept_level(path)
+    identical(path, job.report) or identical(path, job.clean_map)
   }
 
-  // If it keeps its name, nothing changes for an entry that can't be read.
-  claim before io.remove(_, _) { not job.keeps_name() or job.was_read() }
-  claim before io.save(_, _, _) { not job.keeps_name() or job.was_read() }
-
-  // A level that keeps its name has its report from the start.
-  claim before io.save_new(_, _, _) {
-    any io.save(path, _, _) returned _ { identical(path, job.report) }
-  }
-
-  // No earlier level is left beside the new report, under either name.
-  claim before io.save(_, _, _) {
-    job.leftover is none
-      or (any io.remove(path, _) returned _ { job.has_leftover(path) })
-      or any is_among(path, files) returned true { job.has_leftover(path) and files == old saved }
-  }
-
-  claim before io.save(_, _, _) { not job.keeps_name() or job.lost_kept_level() }
-  claim if succeeds and result is :failed and not job.keeps_name() { was_removed(job.cleaned) }
-
-  // The level that's saved is the entry's, and is cleaned just as the report says.
-  claim before entry.check(text) {
-    any io.read(path, _) returned bytes { identical(path, job.source) and bytes == text }
-  }
-
-  claim if succeeds and result is not :failed {
-    any entry.check(_) returned checked {
-      any report.report_on(_, described, used) returned found {
-        identical(described, checked)
-          and used == style
-          and was_saved(job.cleaned, checked.cleaned())
-          and any report.Report.saved_text(worded) returned text {
-            worded == found and was_saved(job.report, text.bytes)
-          }
-      }
+  claim before entry.check(text) { job.was_read_as(text) }
+  claim if succeeds {
+    if result is :failed {
+      was_removed(job.clean_map)
+    } else {
+      job.saved_results(job.clean_map, style)
     }
   }
 
-  text = if job.keeps_name() {
-    contents = io.read(job.source)
-    kept = kept_level_of(job)
-    if is_name_taken(job, kept) {
-      why = "{job.cleaned.display()} isn't known to be a cleaned level, so move it away"
-      return complain("{job.source.display()}: {why}")
+  fail_if_out_of_reach([job.report, job.clean_map])
+  io.remove(job.report)
+  results = results_of(job, io.read(job.source), style) catch e {
+    io.remove(job.clean_map)
+    return match e {
+      io.Error(error) => refuse(job, error.unquoted())
+      Refusal(refusal) => refuse(job, refusal.reason)
     }
-
-    clear_results(job, kept, saved)
-    contents
-  } else {
-    clear_results(job, none, saved)
-    io.read(job.source) catch e { return refuse(job, e.unquoted()) }
   }
 
-  checked = entry.check(text) catch e {
-    return refuse(job, "{job.source.display()}: line {e.line}: {e.mistake.message}")
-  }
-
-  found = report.report_on(job.file_name, checked, style)
-  save_results(job, checked.cleaned(), found.saved_text())
-  if file_at(job.cleaned) is some(file) { saved.add(file) }
-
-  for line in found.printed_lines() { Console.print(line) }
-  if found.has_problems { :has_problems } else { :sound }
+  io.save(job.clean_map, results.cleaned)
+  io.save(job.report, results.report.saved_text())
+  announce(results.report)
 }
 
-// A kept level goes before its report does. Alone, it would be in the next run's way.
-fn clear_results(job: Job, kept: Path?, saved: Set<FileId>) {
-  // The search for clashes couldn't see a result that's out of reach, so this entry stops here.
-  _ = io.stat(job.report)
-  _ = io.stat(job.cleaned)
-  if job.leftover is some(path) { _ = io.stat(path) }
+// The way of --keep-names. A kept level is only known by its report, and without that it would be
+// in the next run's way. So the old level goes before its report, and the new one comes after its
+// own. `saved` holds the levels that this run has saved so far.
+fn check_to_own_name(job: Job, style: Style, edit saved: Set<FileId>) -> Outcome {
+  // A file under the entry's own name is never overwritten, and only goes if it's a kept level.
+  claim before io.save(path, _, _) { identical(path, job.report) }
+  claim before io.save_new(path, _, _) { identical(path, job.own_name) and job.saved_report() }
+  claim before io.remove(path, _) {
+    identical(path, job.report) or identical(path, job.clean_map) or job.has_kept_level(path)
+  }
 
+  // Nothing changes for an entry that can't be read, and no old level is left beside a new report.
+  claim before io.remove(_, _) { job.was_read() }
+  claim before io.save(_, _, _) {
+    job.was_read() and job.lost_kept_level() and job.lost_clean_map(old saved)
+  }
+
+  claim before entry.check(text) { job.was_read_as(text) }
+  claim if succeeds and result is not :failed { job.saved_results(job.own_name, style) }
+
+  text = io.read(job.source)
+  kept = kept_level_of(job)
+  if is_name_taken(job, kept) {
+    why = "{job.own_name.display()} isn't known to be a cleaned level, so move it away"
+    return complain("{job.source.display()}: {why}")
+  }
+
+  fail_if_out_of_reach([job.report, job.own_name, job.clean_map])
   if kept is some(path) { io.remove(path) }
   io.remove(job.report)
 
-  // The leftover of `a.map` has the same name as the new level of an entry `a.clean.map`.
-  if job.leftover is some(path) and not is_among(path, saved) { io.remove(path) }
-}
+  // For `a.map`, this may be the level that an entry `a.clean.map` has just been given.
+  if not is_among(job.clean_map, saved) { io.remove(job.clean_map) }
 
-// For the same reason, a level that keeps its name is saved after its report.
-fn save_results(job: Job, cleaned: [u8], report_text: Str) {
-  if job.keeps_name() {
-    {
-      io.save(job.report, report_text)
-      io.save_new(job.cleaned, cleaned)
-    } catch e {
-      // A save can fail with its file in place. The report only stays if it has its level.
-      if e.reason is :exists or not io.exists(job.cleaned) { io.remove(job.report) }
-      fail e
-    }
-  } else {
-    io.save(job.cleaned, cleaned)
-    io.save(job.report, report_text)
+  results = results_of(job, text, style) catch e { return refuse(job, e.reason) }
+  {
+    io.save(job.report, results.report.saved_text())
+    io.save_new(job.own_name, results.cleaned)
+  } catch e {
+    // A save can fail with its file in place. The report only stays if it has its level.
+    if e.reason is :exists or not io.exists(job.own_name) { io.remove(job.report) }
+    fail e
   }
+
+  if file_at(job.own_name) is some(file) { saved.add(file) }
+  announce(results.report)
 }
 
-// An earlier run's cleaned level mustn't be taken for this one's. A kept one has already gone.
+// The search for clashes can't see a result that's out of reach, and that may be an entry.
+fn fail_if_out_of_reach(paths: [Path]) {
+  for path in paths { _ = io.stat(path) }
+}
+
+data Results { cleaned: List<u8>, report: Report }
+
+// Why an entry's text can't be checked.
+data Refusal { reason: Text }
+
+fn results_of(job: Job, text: [u8], style: Style) -> Results {
+  checked = entry.check(text) catch e {
+    fail Refusal { reason: "{job.source.display()}: line {e.line}: {e.mistake.message}" }
+  }
+
+  Results { report: report.report_on(job.file_name, checked, style), cleaned: checked.cleaned() }
+}
+
+// Gives the reason both in the entry's report and on the terminal.
 fn refuse(job: Job, reason: Str) -> Outcome {
-  if not job.keeps_name() { io.remove(job.cleaned) }
   io.save(job.report, report.not_checked_text(reason))
   complain(reason)
+}
+
+fn announce(found: Report) -> Outcome {
+  for line in found.printed_lines() { Console.print(line) }
+  if found.has_problems { :has_problems } else { :sound }
 }
 
 fn complain(message: Str) -> Outcome {
@@ -319,24 +340,32 @@ fn complain(message: Str) -> Outcome {
   :failed
 }
 
+spec fn Options.asks_for(self, style: Style) -> Bool {
+  style.grid == @grid and style.crack_width == @cracks
+}
+
 fn run(options: Options) -> u8 {
   claim clash_among.calls.size <= 1  // So it sees all of the entries that get checked, together.
-  claim before check_entry(_, style, _) {
-    style.grid == options.grid and style.crack_width == options.cracks
-  }
-
-  claim before check_entry(job, _, _) { options.keep_names or job.leftover is none }
+  claim before check_to_clean_map(_, style) { not options.keep_names and options.asks_for(style) }
+  claim before check_to_own_name(_, style, _) { options.keep_names and options.asks_for(style) }
 
   out = options.out.path()
-  jobs = options.entries.map(file => job_for(file, out, options.keep_names))
+  jobs = options.entries.map(file => Job(file, out))
+  naming: Naming = if options.keep_names { :own_name } else { :clean_map }
   io.make_folders(out)
   _lock = io.lock(out)  // Two runs at once could pair one's report with the other's level.
-  if clash_among(jobs) is some(clash) { return complain(clash).exit_code }
+  if clash_among(jobs, naming) is some(clash) { return complain(clash).exit_code }
 
   style = Style { grid: options.grid, lists_corners: options.corners, crack_width: options.cracks }
   var exit_code: u8 = 0, saved = Set<FileId>()
   for job in jobs {
-    outcome = check_entry(job, style, edit saved) catch e { complain(e.unquoted()) }
+    outcome = match naming {
+      :clean_map => check_to_clean_map(job, style)
+      :own_name => check_to_own_name(job, style, edit saved)
+    } catch e {
+      complain(e.unquoted())
+    }
+
     exit_code = max(exit_code, outcome.exit_code)
   }
 

@@ -15,8 +15,8 @@ import ./width { Width }
 pub data Style { grid: Grid = 1, lists_corners: Bool = false, crack_width: Width? = none }
 
 pub data Report {
-  file_name: Text,  // The entry's, without its folders.
   style: Style,
+  file_name: Text,          // The entry's, without its folders.
   summary: Text,            // One line.
   cracks: List<Text> = [],  // A line for each, worst first.
   details: Text,
@@ -137,8 +137,8 @@ pub fn report_on(file_name: Str, entry: Entry, style: Style) -> Report {
   cracks = style.crack_width.map(width => crack_lines(entry, style.grid, width)) else []
   if not cracks.is_empty() { counts[:crack] = cracks.size }
   Report {
-    file_name,
     style,
+    file_name,
     summary: summary_of(entry, counts),
     cracks,
     details,

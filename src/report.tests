@@ -6,8 +6,8 @@ fn report(text: Str, style: Style = Style {}) -> Report {
 
 test "a sound level has no problems" {
   expect report(entity_text([cube_lines(0, 8)])) == Report {
-    file_name: "a.map",
     style: Style {},
+    file_name: "a.map",
     summary: "kept 1 of 1 block; found no problems",
     details: "",
     has_problems: false,
