@@ -176,51 +176,62 @@ fn is_among(path: Path, files: Set<FileId>) -> Bool {
   file_at(path) is some(file) and files.has(file)
 }
 
-// Some disks don't tell upper case from lower. The slashes keep the key from being trimmed.
-fn key_of(name: Str) -> Text { unicode.name_key("/{name}/") }
-
 // Says why the run would write over an entry, or over another entry's results, if it would.
 fn clash_among(jobs: [Job], naming: Naming) -> Text? {
-  var taken = Map<Text, Size>()
+  match naming {
+    :clean_map => shared_report(jobs) else entry_among(jobs, clean_map_results(jobs))
+    :own_name => shared_report(jobs)
+      else level_named_as_report(jobs)
+      else entry_among(jobs, own_name_results(jobs))
+  }
+}
+
+// Looks for two entries whose reports would have one name.
+fn shared_report(jobs: [Job]) -> Text? {
+  var firsts = Map<Text, Size>()
   for at, job in jobs {
-    first = taken.get_or_insert(key_of(report_name_of(job.file_name)), at)
+    first = firsts.get_or_insert(job.report_key(), at)
     if first != at {
       both = "{jobs[first].source.display()} and {job.source.display()}"
       return "{both} would share a report, so rename one"
     }
   }
 
+  none
+}
+
+// Looks for an entry whose own name is needed for a report.
+fn level_named_as_report(jobs: [Job]) -> Text? {
+  reported_on = Map.of(jobs, job => (job.report_key(), job.source.display()))
   for job in jobs {
-    if naming is :own_name and taken.get(key_of(job.file_name)) is some(at) {
-      other = jobs[at].source.display()
+    if reported_on.get(key_of(job.file_name)) is some(other) {
       return "{job.source.display()} has the name of the report on {other}, so rename one"
     }
   }
 
-  var outputs = Set<FileId>()
-  paths = match naming {
-    :clean_map => jobs.flat_map(job => [job.report, job.clean_map])
-    :own_name => {
-      kept_levels = jobs.filter_map(job => {
-        kept_level_of(job) catch io.Error { reason: :denied | :invalid, .. } { none }
-      })
+  none
+}
 
-      new_results = jobs.flat_map(job => [job.report, job.own_name])
-      new_results + jobs.map(job => job.clean_map) + kept_levels
-    }
-  }
-
-  for path in paths {
-    if file_at(path) is some(file) { outputs.add(file) }
-  }
-
+// Looks for an entry that's the same file as one of the results, under whatever name.
+fn entry_among(jobs: [Job], results: [Path]) -> Text? {
+  files = Set.of(results.filter_map(path => file_at(path)))
   for job in jobs {
-    if file_at(job.source) is some(file) and outputs.has(file) {
+    if is_among(job.source, files) {
       return "{job.source.display()} would be overwritten, so choose another --out"
     }
   }
 
   none
+}
+
+fn Job.report_key(self) -> Text { key_of(report_name_of(@file_name)) }
+
+// Some disks don't tell upper case from lower. The slashes keep the key from being trimmed.
+fn key_of(name: Str) -> Text { unicode.name_key("/{name}/") }
+
+// All that `check_to_clean_map` may save or remove for these jobs.
+fn clean_map_results(jobs: [Job]) -> List<Path> {
+  jobs.flat_map(job => [job.report, job.clean_map])
 }
 
 // The usual way, which saves the level as NAME.clean.map. The old report is the first to go and the
@@ -256,6 +267,16 @@ fn check_to_clean_map(job: Job, style: Style) -> Outcome {
   io.save(job.clean_map, results.cleaned)
   io.save(job.report, results.report.saved_text())
   announce(results.report)
+}
+
+// All that `check_to_own_name` may save or remove for these jobs.
+fn own_name_results(jobs: [Job]) -> List<Path> {
+  kept_levels = jobs.filter_map(job => {
+    kept_level_of(job) catch io.Error { reason: :denied | :invalid, .. } { none }
+  })
+
+  new_results = jobs.flat_map(job => [job.report, job.own_name])
+  new_results + jobs.map(job => job.clean_map) + kept_levels
 }
 
 // The way of --keep-names. A kept level is only known by its report, and without that it would be
