@@ -1,4 +1,4 @@
-import ./samples { box_lines, class_text, entity_text, ramp_lines }
+import ./samples { box_lines, class_text, entity_text, pillar, ramp_lines }
 import ./space { point_text }
 
 fn listed(text: Str, thousandths: Int = 1000, grid: Grid = 1) -> List<Text> {
@@ -12,9 +12,6 @@ fn listed(text: Str, thousandths: Int = 1000, grid: Grid = 1) -> List<Text> {
 fn ledge(height: Int = 21, material: Str = "stone") -> List<Text> {
   box_lines([64, 0, 0], [128, 8, height], material)
 }
-
-// It's around that corner.
-fn pillar(material: Str = "metal") -> List<Text> { box_lines([56, -8, 8], [72, 8, 64], material) }
 
 const missed_ledge = "0.334 at (64, 0, 64/3) from 0 to 1"
 

@@ -1,7 +1,9 @@
 // These tests run the real main on a simulated machine.
 import file_details
 import server/scenarios { CommandResult, check_concurrent, read_file, run_command, write_file }
-import ./samples { box_lines, braced, class_text, cube_lines, entity_text, key_line, ramp_lines }
+import ./samples {
+  box_lines, braced, class_text, cube_lines, entity_text, key_line, pillar, ramp_lines, world,
+}
 
 fn sound() -> Text { entity_text([cube_lines(0, 8)]) }
 
@@ -13,6 +15,13 @@ fn with_tool(scene: fn()) {
     write_file("in/doubled.MAP", doubled())
     scene()
   })
+}
+
+// Checks a level that has problems. `lines` are those that are printed under its summary.
+fn expect_printed(text: Str, summary: Str, options: Str = "", lines: Str = "") {
+  write_file("entry.map", text)
+  expect run_command("entry.map {options} --out out")
+    == CommandResult { exit_code: 1, stdout: "entry.map: {summary}\n{lines}" }
 }
 
 test "a sound entry exits with 0" with scenarios {
@@ -59,7 +68,7 @@ fn layer(omit: Str, blocks: [List<Text>]) -> Text {
 
 test "a duplicated group loses its blocks, but stays and is reported" with scenarios {
   with_tool(() => {
-    first = class_text("worldspawn", []) + group(1, [crate()])
+    first = world([]) + group(1, [crate()])
     write_file("groups.map", first + group(2, [crate()]))
     stdout = "groups.map: kept 1 of 2 blocks; found 1 duplicate block\n"
     expect run_command("groups.map --out out") == CommandResult { exit_code: 1, stdout }
@@ -78,21 +87,15 @@ test "a duplicated group loses its blocks, but stays and is reported" with scena
   })
 }
 
-fn expect_summary(entities: [Text], summary: Str) {
-  write_file("entry.map", entities.join(""))
-  expect run_command("entry.map --out out")
-    == CommandResult { exit_code: 1, stdout: "entry.map: {summary}\n" }
-}
-
 test "the world, its layers and its groups count as one entity" with scenarios {
   with_tool(() => {
     named_last = braced([braced(crate()), key_line("classname", "func_group")])
-    expect_summary(
-      [class_text("worldspawn", [crate()]), layer("0", [crate()]), named_last],
+    expect_printed(
+      world([crate()]) + layer("0", [crate()]) + named_last,
       "kept 1 of 3 blocks; found 2 duplicate blocks",
     )
-    expect_summary(
-      [class_text("worldspawn", [cube_lines(8, 24, "crate")]), group(1, [crate()])],
+    expect_printed(
+      world([cube_lines(8, 24, "crate")]) + group(1, [crate()]),
       "kept 1 of 2 blocks; found 1 buried block",
     )
   })
@@ -102,12 +105,12 @@ test "a group's block doesn't stand in for another entity's or material's" with 
   with_tool(() => {
     door_keys = key_line("classname", "func_door") + key_line("targetname", "func_group")
     (door, detail) = (entity_text([crate()], door_keys), class_text("func_detail", [crate()]))
-    expect_summary(
-      [class_text("worldspawn", []), door, group(1, [crate()]), detail, group(2, [crate()])],
+    expect_printed(
+      world([]) + door + group(1, [crate()]) + detail + group(2, [crate()]),
       "kept 3 of 4 blocks; found 1 duplicate block, 3 buried blocks",
     )
-    expect_summary(
-      [class_text("worldspawn", [crate()]), group(1, [cube_lines(0, 64, "wood")])],
+    expect_printed(
+      world([crate()]) + group(1, [cube_lines(0, 64, "wood")]),
       "kept 2 of 2 blocks; found 2 buried blocks",
     )
   })
@@ -116,8 +119,8 @@ test "a group's block doesn't stand in for another entity's or material's" with 
 test "a layer that's omitted from export keeps all entities separate" with scenarios {
   with_tool(() => {
     omitted = layer("1", [cube_lines(-64, 128, "crate")])
-    expect_summary(
-      [class_text("worldspawn", []), group(2, [crate()]), omitted, group(3, [crate()])],
+    expect_printed(
+      world([]) + group(2, [crate()]) + omitted + group(3, [crate()]),
       "kept 3 of 3 blocks; found 2 buried blocks",
     )
   })
@@ -127,9 +130,7 @@ fn far_crate() -> List<Text> { box_lines([128, 0, 0], [192, 64, 64], "crate") }
 
 fn doubled_door() -> Text { class_text("func_door", [far_crate(), far_crate()]) }
 
-fn commented() -> Text {
-  "{class_text("worldspawn", [crate()])}// entity 1\n{doubled_door()}"
-}
+fn commented() -> Text { "{world([crate()])}// entity 1\n{doubled_door()}" }
 
 fn with_mac_endings(text: Str) -> Text { text.replace("\n", "\r") }
 
@@ -140,21 +141,10 @@ test "an entry isn't checked if a comment goes on after a carriage return" with 
     (with_mac_endings("// Game: Quake\n{commented()}"), 1),
     (braced([key_line("classname", "worldspawn"), braced(crate()), mac_block, "\n"]), 11),
   )
+  why = "a comment goes on after a carriage return, so save the file with other line endings"
   with_tool(() => {
-    write_file("mac.map", sound())
-    write_file("unix.map", commented())
-    _ = run_command("mac.map --out out")
-    write_file("mac.map", text)
-    reason = "mac.map: line {line}: a comment goes on after a carriage return, "
-      + "so save the file with other line endings\n"
-    expect run_command("mac.map unix.map --out out") == CommandResult {
-      exit_code: 2,
-      stdout: "unix.map: kept 2 of 3 blocks; found 1 duplicate block\n",
-      stderr: "brushcheck: {reason}",
-    }
-
-    expect read_file("out/mac.report.txt") == "not checked: {reason}"
-    expect read_file("out/mac.clean.map") is none
+    expect_not_checked(text, "line {line}: {why}")
+    expect_printed(commented(), "kept 2 of 3 blocks; found 1 duplicate block")
   })
 }
 
@@ -163,7 +153,7 @@ test "a carriage return that hides nothing is only a space" with scenarios {
   plain = with_mac_endings("{entity_text([crate()], keys)}{doubled_door()}// the end\n \n")
   with_tool(() => {
     for text in [commented().replace("\n", "\r\r\n"), plain] {
-      expect_summary([text], "kept 2 of 3 blocks; found 1 duplicate block")
+      expect_printed(text, "kept 2 of 3 blocks; found 1 duplicate block")
     }
   })
 }
@@ -210,7 +200,7 @@ test "an entry isn't checked if a value runs on over its blocks" with scenarios 
 
 test "any other value may run over lines" with scenarios {
   verse = ramp_between(key_line("message", "My \{old} yard\n(a first try)"), "")
-  with_tool(() => expect_summary([verse], "kept 2 of 2 blocks; found 2 off-grid corners"))
+  with_tool(() => expect_printed(verse, "kept 2 of 2 blocks; found 2 off-grid corners"))
 }
 
 // A box's faces, each with this text after its material in place of the usual alignment.
@@ -220,9 +210,9 @@ fn water(low: [Int; 3], high: [Int; 3], rest: Str) -> List<Text> {
 
 test "a block with flags of zero doesn't go in favor of one with none" with scenarios {
   blocks = ["0 0 0 1 1", "0 0 0 1 1 0 0 0"].map(rest => water([0; 3], [64; 3], rest))
-  text = class_text("worldspawn", blocks)
+  text = world(blocks)
   with_tool(() => {
-    expect_summary([text], "kept 2 of 2 blocks; found 2 buried blocks")
+    expect_printed(text, "kept 2 of 2 blocks; found 2 buried blocks")
     expect read_file("out/entry.clean.map") == text
     remark = "(line 3): kept, since they aren't all of one material\n"
     expect read_file("out/entry.report.txt")?.ends_with(remark) == true
@@ -232,10 +222,10 @@ test "a block with flags of zero doesn't go in favor of one with none" with scen
 test "a buried block stays if only it has flags, in the Valve 220 form too" with scenarios {
   axes = "[ 1 0 0 0 ] [ 0 -1 0 0 ] 0 1 1"
   kept = [water([0; 3], [64; 3], axes), water([8, 8, 8], [24, 32, 32], "{axes} 0 0 0")]
-  text = class_text("worldspawn", kept + [water([40, 8, 8], [56, 32, 32], axes)])
+  text = world(kept + [water([40, 8, 8], [56, 32, 32], axes)])
   with_tool(() => {
-    expect_summary([text], "kept 2 of 3 blocks; found 2 buried blocks")
-    expect read_file("out/entry.clean.map") == class_text("worldspawn", kept)
+    expect_printed(text, "kept 2 of 3 blocks; found 2 buried blocks")
+    expect read_file("out/entry.clean.map") == world(kept)
   })
 }
 
@@ -247,10 +237,7 @@ test "between faces that both have flags, zeros at the end don't count" with sce
     water([136, 8, 8], [152, 32, 32], "0 0 0 1 1 1"),
   ]
   with_tool(() => {
-    expect_summary(
-      [class_text("worldspawn", blocks)],
-      "kept 2 of 4 blocks; found 1 duplicate block, 1 buried block",
-    )
+    expect_printed(world(blocks), "kept 2 of 4 blocks; found 1 duplicate block, 1 buried block")
   })
 }
 
@@ -268,19 +255,9 @@ fn wall(height: Int, material: Str = "stone") -> List<Text> {
   box_lines([64, 0, 0], [128, 32, height], material)
 }
 
-fn pillar(material: Str = "metal") -> List<Text> { box_lines([56, -8, 0], [72, 8, 64], material) }
-
-fn world(blocks: [List<Text>]) -> Text { class_text("worldspawn", blocks) }
-
 fn ramp_gap(y: Int, other: Str = "entity 0, block 1 (line 10)") -> Text {
   "  gap of 0.334 near 64 {y} 21: corner (64, {y}, 64/3) of entity 0, block 0 (line 3) "
     + "misses {other}\n"
-}
-
-fn expect_printed(text: Str, options: Str, summary: Str, lines: Str = "") {
-  write_file("entry.map", text)
-  expect run_command("entry.map {options} --out out")
-    == CommandResult { exit_code: 1, stdout: "entry.map: {summary}\n{lines}" }
 }
 
 test "cracks are printed, and listed before the report's sections" with scenarios {
@@ -292,7 +269,7 @@ test "cracks are printed, and listed before the report's sections" with scenario
   text = world([ramp_lines(), wall(21)])
   summary = "kept 2 of 2 blocks; found 2 off-grid corners{count}"
   with_tool(() => {
-    expect_printed(text, options, summary, lines)
+    expect_printed(text, summary, options, lines)
     expect read_file("out/entry.clean.map") == text
     expect read_file("out/entry.report.txt") == """
       entry.map: {summary}
@@ -313,13 +290,13 @@ test "a post on a ramp makes seams, but a ramp beside another doesn't" with scen
   with_tool(() => {
     expect_printed(
       world([ramp_lines(), post, wall(64)]),
-      "--cracks 1",
       "kept 3 of 3 blocks; found 6 off-grid corners, 2 cracks",
+      "--cracks 1",
       "  seam near 8 8 3: corner (8, 8, 8/3) {blocks}\n"
         + "  seam near 8 16 3: corner (8, 16, 8/3) {blocks}\n",
     )
     pair = world([ramp_lines(0, 32, length: 65), ramp_lines(32, 64, length: 65)])
-    expect_printed(pair, "--cracks 1", "kept 2 of 2 blocks; found 4 off-grid corners")
+    expect_printed(pair, "kept 2 of 2 blocks; found 4 off-grid corners", "--cracks 1")
   })
 }
 
@@ -338,7 +315,7 @@ test "a group hides the world's corners, unless a layer is omitted, and a door d
       ramp_gap(0, grouped_wall) + ramp_gap(32, grouped_wall),
     ),
   )
-  with_tool(() => expect_printed(text, "--cracks 1", "{summary}, {count}", lines))
+  with_tool(() => expect_printed(text, "{summary}, {count}", "--cracks 1", lines))
 }
 
 test "see-through and open-ended blocks take no part in cracks" with scenarios {
@@ -346,19 +323,19 @@ test "see-through and open-ended blocks take no part in cracks" with scenarios {
   with_tool(() => {
     expect_printed(
       world([ramp_lines(), stone_topped, pillar("*water1")]),
-      "--cracks 1",
       "kept 3 of 3 blocks; found 2 off-grid corners, 2 cracks",
+      "--cracks 1",
       ramp_gap(0) + ramp_gap(32),
     )
     expect_printed(
       world([ramp_lines(), wall(21, "e1u1/CLIP")]),
-      "--cracks 1",
       "kept 2 of 2 blocks; found 2 off-grid corners",
+      "--cracks 1",
     )
     expect_printed(
       world([ramp_lines(), wall(21)[..4] + wall(21)[5..]]),
-      "--cracks 1",
       "kept 2 of 2 blocks; found 1 open-ended block, 2 off-grid corners",
+      "--cracks 1",
     )
   })
 }
@@ -373,7 +350,7 @@ test "a point that several blocks share is one crack" with scenarios {
       gap of 0.334 near 64 64 21: corner (64, 64, 64/3) of entity 0, block 2 (line 17) misses entity 0, block 4 (line 32)
 
     """
-  with_tool(() => expect_printed(world(ramps[..] + walls), "--cracks 1", summary, lines))
+  with_tool(() => expect_printed(world(ramps[..] + walls), summary, "--cracks 1", lines))
 }
 
 test "five cracks are printed, and the report has the rest too" with scenarios {
@@ -393,7 +370,7 @@ test "five cracks are printed, and the report has the rest too" with scenarios {
     "4.000 near -16 4 32: corner (-16, 4, 32) of entity 0, block 2 (line 19)",
   ].map(middle => "  gap of {middle} misses entity 0, block 0 (line 3)\n")
   with_tool(() => {
-    expect_printed(text, "--grid 8 --cracks 5", summary, "{lines[..5].join("")}  and 1 more\n")
+    expect_printed(text, summary, "--grid 8 --cracks 5", "{lines[..5].join("")}  and 1 more\n")
     start = "entry.map: {summary}\ngrid: 8\ncrack width: 5.000\n{lines.join("")}\nentity 0, block 1"
     expect read_file("out/entry.report.txt")?.starts_with(start) == true
   })
@@ -1027,7 +1004,7 @@ test "useless faces and empty blocks go, and the rest keeps its spelling" with s
   text = world([needed + useless, cube_lines(256, 128), box_lines([128, 0, 8], [192, 64, 8])])
   summary = "kept 1 of 3 blocks; found 2 empty blocks, 3 useless faces"
   with_tool(() => {
-    expect_printed(text, "", summary)
+    expect_printed(text, summary)
     expect read_file("out/entry.clean.map") == world([needed])
     expect read_file("out/entry.report.txt") == """
       entry.map: {summary}
@@ -1057,7 +1034,7 @@ test "a buried block that has a copy only goes in a second cleaning" with scenar
   (inner, outer) = (cube_lines(16, 32), cube_lines(0, 128))
   summary = "kept 2 of 3 blocks; found 1 duplicate block, 1 buried block"
   with_tool(() => {
-    expect_printed(world([inner, inner, outer]), "", summary)
+    expect_printed(world([inner, inner, outer]), summary)
     expect read_file("out/entry.clean.map") == world([inner, outer])
     expect read_file("out/entry.report.txt") == """
       entry.map: {summary}
@@ -1109,7 +1086,7 @@ test "a corner that's halfway between two grid points is near the greater" with 
   lines = "  gap of 0.500 near 1 0 0: corner (1, 0, -1/2) {blocks}\n"
     + "  gap of 0.500 near 1 32 0: corner (1, 32, -1/2) {blocks}\n"
   with_tool(() => {
-    expect_printed(text, "--cracks 016.0", summary, lines)
+    expect_printed(text, summary, "--cracks 016.0", lines)
     expect read_file("out/entry.clean.map") == text
     expect read_file("out/entry.report.txt") == """
       entry.map: {summary}

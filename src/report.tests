@@ -1,4 +1,4 @@
-import ./samples { class_text, cube_lines, entity_text, key_line }
+import ./samples { class_text, cube_lines, entity_text, key_line, world }
 
 fn report(text: Str, style: Style = Style {}) -> Report {
   report_on("a.map", entry.check(text), style)
@@ -66,9 +66,7 @@ test "a group is only called another entity than the world if a layer is omitted
     (class_text("func_group", [inner]) + omitted, "that's in another entity"),
     (class_text("func_detail", [inner]), "that's in another entity"),
   )
-  lines = report(class_text("worldspawn", [cube_lines(0, 8)]) + rest).details
-    .lines()
-    .map(line => copy line)
+  lines = report(world([cube_lines(0, 8)]) + rest).details.lines().map(line => copy line)
   expect lines[1..3] == [
     "entity 1, block 0 (line 14)",
     "  buried in entity 0, block 0 (line 3): kept, since {reason}",

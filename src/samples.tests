@@ -61,10 +61,17 @@ pub fn class_text(class_name: Str, blocks: [List<Text>]) -> Text {
   entity_text(blocks, key_line("classname", class_name))
 }
 
+pub fn world(blocks: [List<Text>]) -> Text { class_text("worldspawn", blocks) }
+
 // The points of a face that rises 1 in 3 along x, from the origin.
 pub const slope = "( 0 0 0 ) ( 0 1 0 ) ( 3 0 1 )"
 
 // The lines of a ramp with that slope, between two values of y.
 pub fn ramp_lines(from: Int = 0, to: Int = 32, length: Int = 64) -> List<Text> {
   box_lines([0, from, 0], [length, to, 0], "wood")[1..5] + ["{slope} wood 0 0 0 1 1\n"]
+}
+
+// It's around the usual ramp's corner (64, 0, 64/3).
+pub fn pillar(material: Str = "metal") -> List<Text> {
+  box_lines([56, -8, 0], [72, 8, 64], material)
 }
