@@ -1,13 +1,13 @@
 import ./space { Vector }
 
-type Spot = Int where -3 <= it <= 3
-data Pair { a: [Spot; 3], b: [Spot; 3] }
+type Coordinate = Int where -3 <= it <= 3
+data Pair { a: [Coordinate; 3], b: [Coordinate; 3] }
 
 fn Pair.bounds(self) -> Bounds? {
   bounds_of([Vector(@a[0], @a[1], @a[2], 1), Vector(@b[0], @b[1], @b[2], 1)])
 }
 
-fn Pair.holds(self, point: [Spot; 3]) -> Bool {
+fn Pair.holds(self, point: [Coordinate; 3]) -> Bool {
   [0, 1, 2].all(axis => min(@a[axis], @b[axis]) <= point[axis] <= max(@a[axis], @b[axis]))
 }
 
@@ -27,7 +27,10 @@ test "fractions are rounded down, and a block with no corners has no bounds" {
   expect bounds_of([]) is none
 }
 
-test "the tree finds just the boxes that are near a point" (pairs: List<Pair>, point: [Spot; 3]) {
+test "the tree finds just the boxes that are near a point" (
+  pairs: List<Pair>,
+  point: [Coordinate; 3],
+) {
   tree = BoxTree(pairs.map(pair => pair.bounds()))
   for reach in 0..3 {
     found = tree.near(Vector(point[0], point[1], point[2], 1), reach)

@@ -1,4 +1,4 @@
-import ./samples { braced, cube_lines, entity_text, key_line }
+import ./samples { Sketch, Spot, braced, cube_lines, entity_text, key_line }
 
 const high_lid = "( 0 0 99 ) ( 0 1 99 ) ( 1 0 99 ) sky 0 0 0 1 1"
 
@@ -36,15 +36,7 @@ test "no line break is added, even if the joined line has a stray quote and can'
   expect check(cleaned) fails level.Unreadable { line: 2, mistake: :in_entity }
 }
 
-type Spot = Int where 0 <= it <= 3
-data Sketch { low: Spot, high: Spot, lids: Spot, is_open: Bool, is_wood: Bool }
-
-fn Sketch.lines(self) -> List<Text> {
-  var lines = cube_lines(@low, @high, if @is_wood { "wood" } else { "stone" })
-  if @is_open { _ = lines.pop() }
-  for at in 0..@lids { lines.insert(2 * at, "{high_lid}\n") }
-  lines
-}
+fn Sketch.lines(self) -> List<Text> { @faces().map(face => "{face}\n") }
 
 test "the cleaned level reads back as just the blocks and faces that stay" (
   world: List<Sketch>,

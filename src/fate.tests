@@ -1,4 +1,4 @@
-import ./samples { block_of, box, cube }
+import ./samples { Spot, block_of, box, cube }
 import ./space { Vector }
 
 fn fates(blocks: [Block]) -> List<Fate> { decide(blocks.map(block => Shape(block))) }
@@ -71,34 +71,34 @@ test "one of two identical blocks stays even if they're buried" {
     == [:kept_inside(2), :copy_of(0), :kept]
 }
 
-// Boxes on a tiny grid, which are often equal or nested.
-type Spot = Int where 0 <= it <= 3
 type Home = world | group | door | trigger
-data Sketch { from: Spot, to: Spot, is_tall: Bool, is_wood: Bool, home: Home }
 
-fn Sketch.block(self) -> Block {
+// Boxes on a tiny grid, which are often equal or nested.
+data Slab { from: Spot, to: Spot, is_tall: Bool, is_wood: Bool, home: Home }
+
+fn Slab.block(self) -> Block {
   planes = box([@from, 0, 0], [@to, 1, if @is_tall { 2 } else { 1 }])
   block = block_of(planes, if @is_wood { "wood" } else { "stone" }, Int(@home))
   Block { ..block, is_in_world: @home is :world | :group }
 }
 
-fn Sketch.in_game(self) -> Sketch {
-  Sketch { ..self, home: if @home is :group { :world } else { @home } }
+fn Slab.in_game(self) -> Slab {
+  Slab { ..self, home: if @home is :group { :world } else { @home } }
 }
 
-fn Sketch.is_in(self, other: Sketch) -> Bool {
+fn Slab.is_in(self, other: Slab) -> Bool {
   other.from <= @from and @to <= other.to and (other.is_tall or not @is_tall)
 }
 
-test "blocks stay, and are called buried, just when a plain model says so" (drawn: List<Sketch>) {
-  found = fates(drawn.map(sketch => sketch.block()))
-  sketches = drawn.map(sketch => sketch.in_game())
-  for at, sketch in sketches {
-    around = sketches.filter(other => other != sketch and sketch.is_in(other))
-    is_covered = around.any(other => (other.is_wood, other.home) == (sketch.is_wood, sketch.home))
-    is_first = not sketches[..at].has(sketch)
-    has_copy = sketches[at + 1..].has(sketch)
-    stays = sketch.from < sketch.to and is_first and (has_copy or not is_covered)
+test "blocks stay, and are called buried, just when a plain model says so" (drawn: List<Slab>) {
+  found = fates(drawn.map(slab => slab.block()))
+  slabs = drawn.map(slab => slab.in_game())
+  for at, slab in slabs {
+    around = slabs.filter(other => other != slab and slab.is_in(other))
+    is_covered = around.any(other => (other.is_wood, other.home) == (slab.is_wood, slab.home))
+    is_first = not slabs[..at].has(slab)
+    has_copy = slabs[at + 1..].has(slab)
+    stays = slab.from < slab.to and is_first and (has_copy or not is_covered)
     expect found[at].stays() == stays
     if stays { expect (found[at] is :kept) == around.is_empty() }
   }

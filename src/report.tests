@@ -1,4 +1,4 @@
-import ./samples { class_text, cube_lines, entity_text, key_line, world }
+import ./samples { Sketch, class_text, cube_lines, entity_text, key_line, world }
 
 fn report(text: Str, style: Style = Style {}) -> Report {
   report_on("a.map", entry.check(text), style)
@@ -144,21 +144,9 @@ data Layout { is_indented: Bool, ending: Ending }
 data Piece { indent: Text, body: Text, ending: Text }
 
 type Layouts = List<Layout> where it.size > 0
-type Spot = Int where 0 <= it <= 3
-data Sketch { low: Spot, high: Spot, lids: Spot }
 type Sketches = List<Sketch> where it.size <= 12
 
-// Each lid is useless, and has a material of its own.
-fn Sketch.bodies(self) -> List<Text> {
-  var faces = cube_lines(@low, @high).map(line => copy line.trim())
-  for at in 0..@lids {
-    faces.insert(3 * at, "( 0 0 9 )\n( 0 1 9 ) ( 1 0 9 ) lid{at} 0 0 0 1 1")
-  }
-
-  faces.insert(0, "\{")
-  faces.push("}")
-  faces
-}
+fn Sketch.bodies(self) -> List<Text> { ["\{"] + @faces() + ["}"] }
 
 fn text_of(pieces: [Piece]) -> Text {
   pieces.map(piece => "{piece.indent}{piece.body}{piece.ending}").join("")

@@ -75,3 +75,29 @@ pub fn ramp_lines(from: Int = 0, to: Int = 32, length: Int = 64) -> List<Text> {
 pub fn pillar(material: Str = "metal") -> List<Text> {
   box_lines([56, -8, 0], [72, 8, 64], material)
 }
+
+// There are few of these, so drawn blocks are often equal or nested.
+pub type Spot = Int where 0 <= it <= 3
+
+// A drawn cube, which may be empty, flat or topless. Its lids are faces high above it.
+pub data Sketch {
+  low: Spot,
+  high: Spot,
+  is_topless: Bool,
+  is_wood: Bool,
+  lids: Spot,
+  has_wrapped_lids: Bool,  // Each is written over two lines.
+}
+
+// The faces have no line feed at the end. Each lid has a material of its own.
+pub fn Sketch.faces(self) -> List<Text> {
+  lines = cube_lines(@low, @high, if @is_wood { "wood" } else { "stone" })
+  var faces = lines.map(line => copy line.trim())
+  if @is_topless { _ = faces.pop() }
+  gap = if @has_wrapped_lids { "\n" } else { " " }
+  for at in 0..@lids {
+    faces.insert(3 * at, "( 0 0 9 ){gap}( 0 1 9 ) ( 1 0 9 ) lid{at} 0 0 0 1 1")
+  }
+
+  faces
+}
