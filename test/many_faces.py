@@ -3,8 +3,9 @@
 import math
 import os
 import random
-import resource
 import subprocess
+
+from timing import seconds_used
 
 
 def ball_point(sides, rings, side, ring):
@@ -35,12 +36,6 @@ def tower(sides, is_pointed):
         top = (0, 0, 512) if is_pointed else rim_point(sides, side, 512)
         faces.append([rim_point(sides, side, 0), top, rim_point(sides, side + 1, 0)])
     return faces[:1] + faces[2:] if is_pointed else faces
-
-
-def seconds_used():
-    """Counts the processor's time, which a busy machine changes less than the clock's."""
-    usage = resource.getrusage(resource.RUSAGE_CHILDREN)
-    return usage.ru_utime + usage.ru_stime
 
 
 def seconds_for(faces):

@@ -2,10 +2,10 @@
 """Checks that the built program finds the cracks among 10,000 rocks without comparing them all."""
 import os
 import random
-import resource
 import subprocess
 
 from geometry import box, dot, face_line, plane
+from timing import seconds_used
 
 
 def rock(rng, center, reach):
@@ -30,11 +30,6 @@ def floors_and_walls(size):
         sides.append(((at + 3, 0, 0), (at + 3, 0, 1), (at + 4, 1, 0)))
         blocks.append(sides + box((0, 0, 0), (size, size, 256))[1:])
     return blocks
-
-
-def seconds_used():
-    usage = resource.getrusage(resource.RUSAGE_CHILDREN)
-    return usage.ru_utime + usage.ru_stime
 
 
 def run(name, *options):
