@@ -1,6 +1,6 @@
 // The command: it reads each entry, and writes its report and its cleaned level. The files in
 // output/ are parts of this module, which is the only one that may use the disk.
-part output/job, output/clashes, output/clean_map, output/own_name
+part output/job, output/clashes, output/clean_map, output/own_name, output/kept_level
 
 import cli
 import io

@@ -1,8 +1,8 @@
-// These tests run the real main on a simulated machine.
-import file_details
-import server/scenarios { CommandResult, check_concurrent, read_file, run_command, write_file }
+// These tests run the real main on a simulated machine. Those in output/ use these helpers too.
+import server/scenarios { CommandResult, read_file, run_command, write_file }
 import ./samples {
-  box_lines, braced, class_text, cube_lines, entity_text, key_line, pillar, ramp_lines, world,
+  box_lines, braced, class_text, crate, cube_lines, entity_text, key_line, pillar, ramp_lines, wall,
+  world,
 }
 
 fn sound() -> Text { entity_text([cube_lines(0, 8)]) }
@@ -22,6 +22,22 @@ fn expect_printed(text: Str, summary: Str, options: Str = "", lines: Str = "") {
   write_file("entry.map", text)
   expect run_command("entry.map {options} --out out")
     == CommandResult { exit_code: 1, stdout: "entry.map: {summary}\n{lines}" }
+}
+
+// The names in a folder, in order.
+fn names_in(folder: Str) -> List<Text> { io.list_names("./{folder}") }
+
+// Each file's name and text.
+fn files_in(folder: Str) -> Map<Text, Text> {
+  Map.of(names_in(folder), name => (copy name, io.read_text("./{folder}/{name}")))
+}
+
+fn forbid(path: Str) {
+  scenarios.main_host().edit_disk(disk => disk.denied.push(path))
+}
+
+fn in_the_way(source: Str, path: Str) -> Text {
+  "brushcheck: {source}: {path} isn't known to be a cleaned level, so move it away\n"
 }
 
 test "a sound entry exits with 0" with scenarios {
@@ -46,8 +62,6 @@ test "each entry gets a report and a cleaned level, and a problem exits with 1" 
     expect read_file("in/doubled.MAP") == doubled()
   })
 }
-
-fn crate() -> List<Text> { cube_lines(0, 64, "crate") }
 
 // The keys that TrenchBroom gives a group or a layer.
 fn editor_keys(kind: Str, name: Str, id: Int) -> Text {
@@ -250,11 +264,6 @@ test "the options reach the report" with scenarios {
   })
 }
 
-// The high end of a ramp, which is 64/3 high, is against it.
-fn wall(height: Int, material: Str = "stone") -> List<Text> {
-  box_lines([64, 0, 0], [128, 32, height], material)
-}
-
 fn ramp_gap(y: Int, other: Str = "entity 0, block 1 (line 10)") -> Text {
   "  gap of 0.334 near 64 {y} 21: corner (64, {y}, 64/3) of entity 0, block 0 (line 3) "
     + "misses {other}\n"
@@ -387,120 +396,6 @@ test "a wrong crack width is a wrong command line" with scenarios {
   })
 }
 
-test "a bad entry loses its old results, and doesn't stop the others" with scenarios {
-  with_tool(() => {
-    _ = run_command("in/doubled.MAP -o out")
-    write_file("in/doubled.MAP", doubled().replace("( 8 0 0 )", "( 8.5 0 0 )"))
-    reason = "in/doubled.MAP: line 4: a coordinate isn't a whole number\n"
-    expect run_command("in/doubled.MAP lost.map sound.map -o out") == CommandResult {
-      exit_code: 2,
-      stdout: "sound.map: kept 1 of 1 block; found no problems\n",
-      stderr: "brushcheck: {reason}brushcheck: lost.map: no such file or folder\n",
-    }
-
-    expect read_file("out/doubled.report.txt") == "not checked: {reason}"
-    expect read_file("out/doubled.clean.map") is none
-  })
-}
-
-type Trouble =
-  | fine
-  | garbled
-  | missing
-  | folder
-  | forbidden
-  | link_to_itself
-  | long_name
-  | report_is_forbidden
-  | level_is_link_to_itself
-  | level_is_folder
-
-type Troubles = List<Trouble> where 1 <= it.size <= 4
-
-fn forbid(path: Str) {
-  scenarios.main_host().edit_disk(disk => disk.denied.push(path))
-}
-
-fn link_to_itself(folder: Str, name: Str) {
-  io.make_folders("./{folder}")
-  file_details.make_symlink(system.any_path(name), system.any_path("{folder}/{name}"))
-}
-
-// Makes an entry, and gives its results the same trouble in both folders. Returns its stem.
-fn make_entry(trouble: Trouble, number: Size) -> Text {
-  stem = "a".repeat(if trouble is :long_name { 246 } else { 1 }) + " ".repeat(number)
-  source = "in/{stem}.map"
-  match trouble {
-    :missing => {}
-    :garbled => write_file(source, "\{")
-    :folder => write_file("{source}/inner.map", sound())
-    :forbidden => forbid(source)
-    :link_to_itself => link_to_itself("in", "{stem}.map")
-    else => write_file(source, entity_text([cube_lines(0, number)]))
-  }
-
-  for out in ["alone", "together"] {
-    match trouble {
-      :report_is_forbidden => forbid("{out}/{stem}.report.txt")
-      :level_is_link_to_itself => link_to_itself(out, "{stem}.clean.map")
-      :level_is_folder => write_file("{out}/{stem}.clean.map/inner.map", sound())
-      else => {}
-    }
-  }
-
-  stem
-}
-
-test "entries that are checked together fare just as each does alone" (troubles: Troubles)
-    with scenarios {
-  with_tool(() => {
-    var stems = List<Text>(), expected = CommandResult {}
-    for number, trouble in troubles {
-      stem = make_entry(trouble, number)
-      alone = run_command("'in/{stem}.map' -o alone")
-      expect (alone.exit_code < 2) == (trouble is :fine)
-      expected.exit_code = max(expected.exit_code, alone.exit_code)
-      expected.stdout.add(alone.stdout)
-      expected.stderr.add(alone.stderr.replace("alone/", "together/"))
-      stems.push(stem)
-    }
-
-    entries = stems.map(stem => "'in/{stem}.map'").join(" ")
-    expect run_command("{entries} -o together") == expected
-    for name in stems.flat_map(stem => ["{stem}.report.txt", "{stem}.clean.map"]) {
-      expect read_file("together/{name}") == read_file("alone/{name}")
-    }
-  })
-}
-
-test "entries that would share a report are refused" with scenarios {
-  with_tool(() => {
-    write_file("in/Sound.map", sound())
-    stderr = "brushcheck: sound.map and in/Sound.map would share a report, so rename one\n"
-    expect run_command("sound.map in/Sound.map -o out") == CommandResult { exit_code: 2, stderr }
-    expect read_file("out/sound.report.txt") is none
-  })
-}
-
-test "a space at either end makes a name a different one" with scenarios {
-  name = each("sound .map", " sound.map")
-  with_tool(() => {
-    write_file("in/{name}", doubled())
-    expect run_command("sound.map 'in/{name}' -o out").exit_code == 1
-    expect read_file("out/sound.clean.map") == sound()
-  })
-}
-
-test "an entry is never overwritten" with scenarios {
-  name = each("sound.clean.map", "sound.report.txt")
-  with_tool(() => {
-    write_file("in/{name}", doubled())
-    stderr = "brushcheck: in/{name} would be overwritten, so choose another --out\n"
-    expect run_command("sound.map in/{name} -o ./in") == CommandResult { exit_code: 2, stderr }
-    expect read_file("in/{name}") == doubled()
-  })
-}
-
 test "a wrong command line exits with 2" with scenarios {
   with_tool(() => {
     for arguments in ["sound.map", "-o out", "sound.map -o out -g 0", "sound.map -o sound.map"] {
@@ -520,470 +415,6 @@ test "an output folder's path may end in /., even if the folder is new" with sce
     expect dotted.stdout == "start.map: kept 1 of 1 block; found no problems\n"
     expect io.read_text(system.any_path("{folder}/start.report.txt")) == "{dotted.stdout}grid: 1\n"
     expect run_command(command) == dotted
-  })
-}
-
-test "two runs into one folder act as if one ran after the other" with scenarios {
-  same_folder = each("out", "out/.")
-  with_tool(() => {
-    write_file("in/sound.map", entity_text([cube_lines(0, 4), cube_lines(0, 4)]))
-    check_concurrent("sound.map -o out", "in/sound.map -o {same_folder}")
-  })
-}
-
-test "whatever fails, a report is never beside a level that it doesn't describe" with scenarios {
-  with_tool(() => {
-    _ = run_command("sound.map -o out")
-    smaller = entity_text([cube_lines(0, 4)])
-    write_file("sound.map", smaller + entity_text([cube_lines(4, 4)]))
-    old_report = read_file("out/sound.report.txt")
-    simulate(() => { _ = run_command("sound.map -o out") })
-    if read_file("out/sound.report.txt") is some(text) and not text.starts_with("not checked") {
-      expected = if text == old_report { sound() } else { smaller + entity_text([]) }
-      expect read_file("out/sound.clean.map") == expected
-    }
-  })
-}
-
-// The names in a folder, in order.
-fn names_in(folder: Str) -> List<Text> { io.list_names("./{folder}") }
-
-test "a cleaned level keeps its entry's exact name, and replaces the earlier ones" with scenarios {
-  (name, stem) = each(("start.map", "start"), ("E1M1.MAP", "E1M1"), ("arena", "arena"))
-  with_tool(() => {
-    write_file("entries/{name}", world([crate(), crate()]))
-    write_file("first/{name}", sound())
-    for option in ["--keep-names", ""] { _ = run_command("first/{name} --out pack {option}") }
-    stdout = "{name}: kept 1 of 2 blocks; found 1 duplicate block\n"
-    expect run_command("--keep-names entries/{name} --out pack")
-      == CommandResult { exit_code: 1, stdout }
-    expect names_in("pack") == ["{name}", "{stem}.report.txt"]
-    expect read_file("pack/{name}") == world([crate()])
-    expect run_command("pack/{name} --out again")
-      == CommandResult { stdout: "{name}: kept 1 of 1 block; found no problems\n" }
-  })
-}
-
-test "keeping names changes no level, report or printed line" with scenarios {
-  options = each("", "--cracks 0.5 --corners", "--grid 16 --cracks 1")
-  with_tool(() => {
-    write_file("entries/E1M1.MAP", world([ramp_lines(), wall(21)]))
-    write_file("arena", world([cube_lines(0, 128), cube_lines(8, 24)]))
-    usual = run_command("entries/E1M1.MAP arena --out usual {options}")
-    expect usual.exit_code == 1
-    expect usual.stdout.ends_with("arena: kept 1 of 2 blocks; found 1 buried block\n")
-    expect run_command("entries/E1M1.MAP arena --out pack --keep-names {options}") == usual
-    expect names_in("pack") == ["E1M1.MAP", "E1M1.report.txt", "arena", "arena.report.txt"]
-    for (name, stem) in [("E1M1.MAP", "E1M1"), ("arena", "arena")] {
-      expect read_file("pack/{name}") == read_file("usual/{stem}.clean.map")
-      expect read_file("pack/{stem}.report.txt") == read_file("usual/{stem}.report.txt")
-    }
-  })
-}
-
-test "a bad entry loses its old level under either name" with scenarios {
-  (source, why) = ("resent/sound.map", "line 4: a coordinate isn't a whole number")
-  with_tool(() => {
-    write_file("resent/sound.map", sound().replace("( 8 0 0 )", "( 8.5 0 0 )"))
-    _ = run_command("sound.map -o pack --keep-names")
-    _ = run_command("sound.map -o pack")
-    expect run_command("{source} -o pack --keep-names")
-      == CommandResult { exit_code: 2, stderr: "brushcheck: {source}: {why}\n" }
-    expect names_in("pack") == ["sound.report.txt"]
-    expect read_file("pack/sound.report.txt") == "not checked: {source}: {why}\n"
-  })
-}
-
-test "keeping names changes nothing for an entry that can't be opened" with scenarios {
-  (source, why) =
-    each(("lost/sound.map", "no such file or folder"), ("locked/sound.map", "access is denied"))
-  with_tool(() => {
-    write_file("locked/sound.map", sound())
-    forbid("locked/sound.map")
-    for option in ["--keep-names", ""] { _ = run_command("sound.map -o pack {option}") }
-    had = files_in("pack")
-    expect run_command("{source} -o pack --keep-names")
-      == CommandResult { exit_code: 2, stderr: "brushcheck: {source}: {why}\n" }
-    expect files_in("pack") == had
-  })
-}
-
-test "a path with no name to keep is refused for the usual reason" with scenarios {
-  name = each("", ".", "..")
-  with_tool(() => {
-    expect run_command("in/{name} -o pack --keep-names") == run_command("in/{name} -o usual")
-    expect names_in("pack").is_empty()
-    expect read_file("usual/{name}.report.txt") == "not checked: in/{name}: it's a folder\n"
-  })
-}
-
-test "without the option, a level under its entry's name is left alone" with scenarios {
-  resent = each(doubled(), "\{")
-  with_tool(() => {
-    write_file("pack/sound.map", world([crate()]))
-    write_file("sound.map", resent)
-    _ = run_command("sound.map -o pack")
-    expect read_file("pack/sound.map") == world([crate()])
-  })
-}
-
-test "keeping names never overwrites or removes an entry" with scenarios {
-  (name, text) = (each("start.map", "sound.clean.map"), each(doubled(), "\{"))
-  with_tool(() => {
-    write_file("pack/{name}", text)
-    stderr = "brushcheck: pack/{name} would be overwritten, so choose another --out\n"
-    expect run_command("sound.map pack/{name} -o ./pack --keep-names")
-      == CommandResult { exit_code: 2, stderr }
-    expect names_in("pack") == [name]
-    expect read_file("pack/{name}") == text
-  })
-}
-
-test "one entry's new level isn't removed as another's leftover" with scenarios {
-  name = each("sound.clean.map", "SOUND.Clean.MAP")
-  entries = each("sound.map in/{name}", "in/{name} sound.map")
-  with_tool(() => {
-    _ = run_command("sound.map -o pack")
-    write_file("in/{name}", world([crate()]))
-    if entries.starts_with("in/sound.clean.map") {
-      // The leftover is in this entry's way until the other's turn.
-      stdout = "sound.map: kept 1 of 1 block; found no problems\n"
-      stderr = in_the_way("in/{name}", "pack/{name}")
-      expect run_command("{entries} -o pack --keep-names")
-        == CommandResult { exit_code: 2, stdout, stderr }
-    }
-
-    expect run_command("{entries} -o pack --keep-names") == run_command("{entries} -o usual")
-    levels = names_in("pack").filter(found => not found.ends_with(".report.txt"))
-    expect levels == [name, "sound.map"]
-    expect read_file("pack/{name}") == world([crate()])
-    expect read_file("pack/sound.map") == sound()
-  })
-}
-
-test "a leftover goes if the entry that shares its name saves no level" with scenarios {
-  with_tool(() => {
-    _ = run_command("sound.map -o pack")
-    write_file("in/sound.clean.map", world([crate()]))
-    forbid("pack/sound.clean.report.txt")
-    expect run_command("in/sound.clean.map sound.map -o pack --keep-names").exit_code == 2
-    expect read_file("pack/sound.map") == sound()
-    expect read_file("pack/sound.clean.map") is none
-  })
-}
-
-test "an entry can't keep the name of another's report" with scenarios {
-  name = each("sound.report.txt", "Sound.Report.TXT")
-  entries = each("sound.map in/{name}", "in/{name} sound.map")
-  with_tool(() => {
-    write_file("in/{name}", sound())
-    stderr = "brushcheck: in/{name} has the name of the report on sound.map, so rename one\n"
-    expect run_command("{entries} -o pack --keep-names") == CommandResult { exit_code: 2, stderr }
-    expect names_in("pack").is_empty()
-    expect run_command("{entries} -o pack").exit_code == 0
-  })
-}
-
-test "a run that keeps names takes turns with one that doesn't" with scenarios {
-  with_tool(() => {
-    write_file("in/sound.map", world([crate(), crate()]))
-    check_concurrent("sound.map -o pack", "in/sound.map -o pack --keep-names")
-  })
-}
-
-test "whatever fails, keeping names leaves no earlier level beside a new report" with scenarios {
-  resent = each(world([crate(), crate()]), "\{")
-  with_tool(() => {
-    _ = run_command("sound.map -o pack --keep-names")
-    _ = run_command("sound.map -o pack")
-    write_file("sound.map", resent)
-    old_report = read_file("pack/sound.report.txt")
-    simulate(() => { _ = run_command("sound.map -o pack --keep-names") })
-    if read_file("pack/sound.report.txt") is some(text) {
-      levels = (read_file("pack/sound.map"), read_file("pack/sound.clean.map"))
-      if text == old_report {
-        expect (levels.0 is none or levels.0 == sound()) and levels.1 == sound()
-      } else if text.starts_with("not checked") {
-        expect levels is (none, none)
-      } else {
-        expect (levels.0 is none or levels.0 == world([crate()])) and levels.1 is none
-      }
-    }
-  })
-}
-
-// Each file's name and text.
-fn files_in(folder: Str) -> Map<Text, Text> {
-  Map.of(names_in(folder), name => (copy name, io.read_text("./{folder}/{name}")))
-}
-
-fn in_the_way(source: Str, path: Str) -> Text {
-  "brushcheck: {source}: {path} isn't known to be a cleaned level, so move it away\n"
-}
-
-test "a slip on the command line destroys no original" with scenarios {
-  with_tool(() => {
-    for name in ["start.map", "dm1.map"] { write_file("entries/{name}", world([crate(), crate()])) }
-    _ = run_command("entries/start.map --out entries")
-    write_file("old/dm1.map", world([ramp_lines(), wall(21)]))
-    write_file("old/end.map", world([crate()]))
-    var expected = files_in("entries")
-
-    stdout = "end.map: kept 1 of 1 block; found no problems\n"
-    stderr = "brushcheck: entires/start.map: no such file or folder\n"
-      + in_the_way("old/dm1.map", "entries/dm1.map")
-    expect run_command("entires/start.map old/dm1.map old/end.map --out entries --keep-names")
-      == CommandResult { exit_code: 2, stdout, stderr }
-
-    expected["end.map"] = world([crate()])
-    expected["end.report.txt"] = "{stdout}grid: 1\n"
-    expect files_in("entries") == expected
-  })
-}
-
-test "only a summary for exactly its name makes a file a kept level" with scenarios {
-  beside = each(
-    "",
-    "sound.map: kept for the finals\n",
-    "sound.MAP: kept 1 of 1 block; found no problems\n",
-    "my sound.map: kept 1 of 1 block; found no problems\n",
-    "\nsound.map: kept 1 of 1 block; found no problems\n",
-    "not checked: sound.map: no such file or folder\n",
-  )
-  with_tool(() => {
-    for name in ["sound.map", "sound.clean.map"] { write_file("pack/{name}", doubled()) }
-    write_file("pack/sound.report.txt", beside)
-    had = files_in("pack")
-    expect run_command("sound.map -o pack --keep-names")
-      == CommandResult { exit_code: 2, stderr: in_the_way("sound.map", "pack/sound.map") }
-    expect files_in("pack") == had
-  })
-}
-
-test "a link or a folder is never a kept level" with scenarios {
-  target = each(some("sound.clean.map"), some("nowhere.map"), some("../in/doubled.MAP"), none)
-  with_tool(() => {
-    _ = run_command("sound.map -o pack")
-    if target is some(path) {
-      file_details.make_symlink(system.any_path(path), "pack/sound.map")
-    } else {
-      io.make_folders("pack/sound.map")
-    }
-
-    expect run_command("sound.map -o pack --keep-names")
-      == CommandResult { exit_code: 2, stderr: in_the_way("sound.map", "pack/sound.map") }
-    expect names_in("pack") == ["sound.clean.map", "sound.map", "sound.report.txt"]
-  })
-}
-
-test "a kept level is known again, however odd its name" with scenarios {
-  name = each("a: kept.map", "a\tb.map", "\u{feff}a.map", ".map", "..map", "not checked")
-  with_tool(() => {
-    for text in [sound(), world([crate()])] {
-      write_file("in/{name}", text)
-      expect run_command("'in/{name}' -o pack --keep-names").exit_code == 0
-      expect read_file("pack/{name}") == text
-    }
-  })
-}
-
-test "a level that can't be saved leaves no report, and can be run again" with scenarios {
-  with_tool(() => {
-    first = run_command("sound.map -o pack --keep-names")
-    had = files_in("pack")
-    scenarios.main_host().edit_disk(disk => { disk.max_file_size = sound().size - 1 })
-    expect run_command("sound.map -o pack --keep-names").exit_code == 2
-    expect names_in("pack").is_empty()
-    scenarios.main_host().edit_disk(disk => { disk.max_file_size = sound().size })
-    expect run_command("sound.map -o pack --keep-names") == first
-    expect files_in("pack") == had
-  })
-}
-
-test "a file that arrives during the check isn't overwritten, or taken for kept" with scenarios {
-  with_tool(() => {
-    _ = run_command("sound.map -o pack --keep-names")
-    scenarios.set_disk_fault(:slow(1s))
-    running = scenarios.start_command("sound.map -o pack --keep-names")
-    scenarios.wait_for(1m, () => read_file("pack/sound.report.txt") is none)
-    write_file("pack/sound.map", doubled())
-    expect running.wait_for_exit(1m) == 2
-    expect files_in("pack") == Map.of_pairs([("sound.map", doubled())])
-  })
-}
-
-test "whatever fails, no kept level outlasts its report, and the run can be repeated"
-    with scenarios {
-  (first, resent) = (each("sound.map", "sound.MAP"), each(world([crate(), crate()]), "\{"))
-  with_tool(() => {
-    write_file(first, sound())
-    _ = run_command("{first} -o pack --keep-names")
-    write_file("in/sound.map", resent)
-    command = "in/sound.map --keep-names -o"
-    simulate(() => { _ = run_command("{command} pack") })
-    for level in names_in("pack").filter(found => found.equals_no_case_ascii("sound.map")) {
-      expect read_file("pack/sound.report.txt")?.starts_with("{level}: kept ") == true
-    }
-
-    expect run_command("{command} pack") == run_command("{command} fresh")
-    expect files_in("pack") == files_in("fresh")
-  })
-}
-
-test "a resent entry's old level goes, however its extension was spelled" with scenarios {
-  with_tool(() => {
-    for source in ["E1M1.MAP", "arena", "resent/dm2.map"] { write_file(source, world([crate()])) }
-    _ = run_command("E1M1.MAP arena --out pack --keep-names")
-    write_file("pack/dm2", world([crate(), crate()]))
-    write_file("resent/E1M1.map", world([ramp_lines(), wall(21)]))
-    write_file("resent/arena.map", "\{\n")
-
-    resent = run_command("resent/E1M1.map resent/arena.map resent/dm2.map --out pack --keep-names")
-    expect resent.exit_code == 2 and resent.stderr.contains("resent/arena.map: line 2")
-    expect resent.stdout == """
-      E1M1.map: kept 2 of 2 blocks; found 2 off-grid corners
-      dm2.map: kept 1 of 1 block; found no problems
-
-      """
-    expect names_in("pack")
-      == ["E1M1.map", "E1M1.report.txt", "arena.report.txt", "dm2", "dm2.map", "dm2.report.txt"]
-    expect read_file("pack/dm2") == world([crate(), crate()])
-  })
-}
-
-test "a kept level isn't removed if it's an entry too" with scenarios {
-  with_tool(() => {
-    write_file("sound.MAP", sound())
-    _ = run_command("sound.MAP -o pack --keep-names")
-    had = files_in("pack")
-    file_details.make_symlink("pack/sound.MAP", "other.map")
-    stderr = "brushcheck: other.map would be overwritten, so choose another --out\n"
-    expect run_command("sound.map other.map -o pack --keep-names")
-      == CommandResult { exit_code: 2, stderr }
-    expect files_in("pack") == had
-  })
-}
-
-test "one entry's report isn't removed as another's kept level" with scenarios {
-  runs = each("sound.map sound.report.txt.map", "sound.map,sound.report.txt")
-  with_tool(() => {
-    for source in ["sound.report.txt", "sound.report.txt.map"] { write_file(source, sound()) }
-    for _ in 0..2 {
-      expect run_command("sound.report.txt -o pack --keep-names").exit_code == 0
-    }
-
-    for entries in runs.split(',') { _ = run_command("{entries} -o pack --keep-names") }
-    expect read_file("pack/sound.report.txt")?.starts_with("sound.map: kept ") == true
-  })
-}
-
-test "a kept level of another spelling excuses no file in the way, even its hard link"
-    with scenarios {
-  first = each("sound.MAP", "sound")
-  with_tool(() => {
-    write_file(first, sound())
-    _ = run_command("{first} -o pack --keep-names")
-    file_details.make_hard_link("pack/{first}", "pack/sound.map")
-    had = files_in("pack")
-    expect run_command("sound.map -o pack --keep-names")
-      == CommandResult { exit_code: 2, stderr: in_the_way("sound.map", "pack/sound.map") }
-    expect files_in("pack") == had
-  })
-}
-
-test "only the extension's case may change, whether or not the disk ignores case" with scenarios {
-  ignores_case = each(false, true)
-  with_tool(() => {
-    scenarios.main_host().edit_disk(disk => { disk.ignores_case = ignores_case })
-    for source in ["first/sound.MAP", "third/Sound.map"] { write_file(source, world([crate()])) }
-    for source in ["first/sound.MAP", "sound.map"] {
-      expect run_command("{source} -o pack --keep-names").exit_code == 0
-    }
-
-    (exit_code, added) = if ignores_case { (2, "") } else { (0, "Sound.map Sound.report.txt ") }
-    expect run_command("third/Sound.map -o pack --keep-names").exit_code == exit_code
-    expect names_in("pack").join(" ") == "{added}sound.map sound.report.txt"
-    expect read_file("pack/sound.map") == sound()
-  })
-}
-
-table Name | spelling: Str | stem: Str {
-  lower    | "a.map"       | "a"
-  upper    | "a.MAP"       | "a"
-  bare     | "a"           | "a"
-  twice    | "a.map.map"   | "a.map"
-}
-
-type Sent = sound | broken | missing | folder
-
-// The organizer puts a file of their own in the pack, or checks an entry into it.
-type Step = put(Name) | check(Name, Sent) | keep(Name, Sent)
-type Steps = List<Step> where it.size <= 8
-
-// No two numbers give the same level or report. Returns the entry's path.
-fn send(name: Name, sent: Sent, number: Size) -> Text {
-  source = "in/{number}/{name.spelling}"
-  match sent {
-    :sound => write_file(source, world(List.filled_by(number + 1, at => cube_lines(at, at + 1))))
-    :broken => write_file(source, "\{")
-    :missing => {}
-    :folder => write_file("{source}/inner.map", sound())
-  }
-
-  source
-}
-
-// A run with --keep-names, and the pack's files on either side of it.
-data PackRun { name: Name, sent: Sent, exit_code: Int, had: Map<Text, Text>, has: Map<Text, Text> }
-
-fn pack_runs(steps: [Step]) -> List<PackRun> {
-  io.make_folders("pack")
-  var runs = List<PackRun>()
-  for number, step in steps {
-    match step {
-      :put(name) => write_file("pack/{name.spelling}", "// original {number}\n{sound()}")
-      :check(name, sent) => _ = run_command("{send(name, sent, number)} -o pack")
-      :keep(name, sent) => {
-        had = files_in("pack")
-        exit_code = run_command("{send(name, sent, number)} -o pack --keep-names").exit_code
-        runs.push(PackRun { name, sent, exit_code, had, has: files_in("pack") })
-      }
-    }
-  }
-
-  runs
-}
-
-fn Name.is_kept_in(self, files: Map<Text, Text>) -> Bool {
-  files.has(@spelling)
-    and files.get("{@stem}.report.txt")?.starts_with("{@spelling}: kept ") == true
-}
-
-test "whatever came before, keeping names touches only an entry's own results" (steps: Steps)
-    with scenarios {
-  with_tool(() => {
-    for PackRun { name, sent, exit_code, had, has } in pack_runs(steps) {
-      is_in_the_way = had.has(name.spelling) and not name.is_kept_in(had)
-      expect exit_code == if sent is :sound and not is_in_the_way { 0 } else { 2 }
-      if is_in_the_way or sent is :missing | :folder { expect has == had }
-
-      kept = Name.all.filter(other => other.stem == name.stem and other.is_kept_in(had))
-      own = kept.map(other => "{other.spelling}")
-        + ["{name.stem}.report.txt", "{name.stem}.clean.map"]
-      expect had.all((file, text) => own.has(file) or has.get(file) == text)
-    }
-  })
-}
-
-test "whatever came before, no kept level outlasts its report" (steps: Steps) with scenarios {
-  with_tool(() => {
-    for PackRun { had, has, .. } in pack_runs(steps) {
-      for name in Name.all.filter(name => name.is_kept_in(had)) {
-        report_name = "{name.stem}.report.txt"
-        expect (has.get(name.spelling) == had.get(name.spelling))
-          == (has.get(report_name) == had.get(report_name))
-      }
-    }
   })
 }
 
@@ -1098,42 +529,5 @@ test "a corner that's halfway between two grid points is near the greater" with 
         off-grid corner (1, 32, -1/2)
 
       """
-  })
-}
-
-test "a clash among later entries stops the first one too" with scenarios {
-  with_tool(() => {
-    write_file("first/start.map", sound())
-    write_file("second/Start.map", doubled())
-    shared = "first/start.map and second/Start.map would share a report, so rename one"
-    expect run_command("sound.map first/start.map second/Start.map --out out")
-      == CommandResult { exit_code: 2, stderr: "brushcheck: {shared}\n" }
-    expect names_in("out").is_empty()
-
-    overwritten = "first/start.map would be overwritten, so choose another --out"
-    expect run_command("sound.map first/start.map --out first --keep-names")
-      == CommandResult { exit_code: 2, stderr: "brushcheck: {overwritten}\n" }
-    expect files_in("first") == Map.of_pairs([("start.map", sound())])
-  })
-}
-
-test "a.clean.map and a.map each keep their own cleaned level in a new pack" with scenarios {
-  (first, second) = (cube_lines(0, 64), cube_lines(64, 128))
-  with_tool(() => {
-    write_file("a.clean.map", world([first, second, first]))
-    write_file("a.map", world([first, first]))
-    expect run_command("a.clean.map a.map --out pack --keep-names") == CommandResult {
-      exit_code: 1,
-      stdout: "a.clean.map: kept 2 of 3 blocks; found 1 duplicate block\n"
-        + "a.map: kept 1 of 2 blocks; found 1 duplicate block\n",
-    }
-
-    expect names_in("pack") == ["a.clean.map", "a.clean.report.txt", "a.map", "a.report.txt"]
-    expect read_file("pack/a.clean.map") == world([first, second])
-    expect read_file("pack/a.map") == world([first])
-    expect run_command("pack/a.clean.map pack/a.map --out look") == CommandResult {
-      stdout: "a.clean.map: kept 2 of 2 blocks; found no problems\n"
-        + "a.map: kept 1 of 1 block; found no problems\n",
-    }
   })
 }

@@ -63,12 +63,19 @@ pub fn class_text(class_name: Str, blocks: [List<Text>]) -> Text {
 
 pub fn world(blocks: [List<Text>]) -> Text { class_text("worldspawn", blocks) }
 
+pub fn crate() -> List<Text> { cube_lines(0, 64, "crate") }
+
 // The points of a face that rises 1 in 3 along x, from the origin.
 pub const slope = "( 0 0 0 ) ( 0 1 0 ) ( 3 0 1 )"
 
 // The lines of a ramp with that slope, between two values of y.
 pub fn ramp_lines(from: Int = 0, to: Int = 32, length: Int = 64) -> List<Text> {
   box_lines([0, from, 0], [length, to, 0], "wood")[1..5] + ["{slope} wood 0 0 0 1 1\n"]
+}
+
+// The high end of a ramp, which is 64/3 high, is against it.
+pub fn wall(height: Int, material: Str = "stone") -> List<Text> {
+  box_lines([64, 0, 0], [128, 32, height], material)
 }
 
 // It's around the usual ramp's corner (64, 0, 64/3).
