@@ -2,7 +2,7 @@
 part proofs/cracks
 
 import parallel
-import ./box_tree { Bounds, BoxTree }
+import ./block_index { BlockIndex, is_in_reach }
 import ./entry { Entry }
 import ./flaw { Flaw, Neighbor, is_strictly_inside, makes_flaw }
 import ./outline
@@ -140,12 +140,13 @@ fn is_see_through(texture: [u8]) -> Bool {
 }
 
 // A block that takes no part is none among the neighbors.
-type Scene { entry: read Entry, neighbors: List<Neighbor?>, boxes: List<Bounds?>, tree: BoxTree }
+type Scene { entry: read Entry, neighbors: List<Neighbor?>, index: BlockIndex }
   claim @neighbors.size == @entry.shapes.size and every at, found in @neighbors {
     (found is not none) == is_in_play(@entry, at)
       and if found is some(neighbor) { neighbor.shape == @entry.shapes[at] }
   }
-  claim are_boxes_of(@boxes, @entry) and @tree.indexes(@boxes)
+  claim @index.shapes == @entry.shapes
+  claim every at in 0..@entry.shapes.size { @index.has(at) == is_in_play(@entry, at) }
 
 fn Scene.new(entry: Entry) -> Scene {
   claim identical(result.entry, entry)
@@ -155,37 +156,7 @@ fn Scene.new(entry: Entry) -> Scene {
     if takes_part(entry, at) { Neighbor(shapes[at]) } else { none }
   })
 
-  prove every shape in shapes {
-    if shape.kind is :closed { shape.outline.corners.size > 0 }
-  } by {
-    fate.closed_block_has_a_corner(shape)
-  }
-
-  boxes = List.filled_by(shapes.size, at => {
-    if neighbors[at] is none { none } else { box_tree.bounds_of(shapes[at].outline.corners) }
-  })
-
-  Scene { entry, neighbors, tree: BoxTree(boxes), boxes }
-}
-
-// Returns each block that takes part and is within `reach` of the corner, and perhaps others.
-fn Scene.near(self, corner: Point, reach: Size) -> List<Size> {
-  require corner.w.sign() > 0
-  claim every at, shape in @entry.shapes {
-    if is_in_play(@entry, at) and is_in_reach(shape, corner.ideal(), reach) { result.has(at) }
-  }
-
-  prove every at, shape in @entry.shapes {
-    if is_in_play(@entry, at) and is_in_reach(shape, corner.ideal(), reach) {
-      @boxes[at] is some(bounds)
-        and @tree.has_box(at, bounds)
-        and bounds.comes_near(corner.ideal(), reach)
-    }
-  } by {
-    if @boxes[at] is some(bounds) { box_comes_near(shape, bounds, corner.ideal(), reach) }
-  }
-
-  @tree.near(corner, reach)
+  Scene { entry, index: BlockIndex(shapes, neighbors.map(found => found is not none)), neighbors }
 }
 
 fn Scene.cracks_of(self, block: Size, grid: Grid, width: Width) -> List<Crack> {
@@ -220,7 +191,7 @@ fn Scene.is_hidden(self, block: Size, corner: Point) -> Bool {
     if is_strictly_inside(corner.ideal(), shape) { is_in_reach(shape, corner.ideal(), 0) }
   }
 
-  @near(corner, 0).any(other => @hides(other, block, corner))
+  @index.near(corner, 0).any(other => @hides(other, block, corner))
 }
 
 fn Scene.hides(self, other: Size, block: Size, corner: Point) -> Bool {
@@ -259,7 +230,7 @@ fn Scene.crack_at(self, block: Size, corner: Point, grid: Grid, width: Width) ->
     flaw_is_in_reach(@entry.shapes[crack.other], corner.ideal(), grid, crack.flaw, width, reach)
   }
 
-  @best_among(@near(corner, reach), block, corner, grid, width)
+  @best_among(@index.near(corner, reach), block, corner, grid, width)
 }
 
 fn Scene.best_among(

@@ -2,11 +2,9 @@
 part proofs/fate
 
 import parallel
-import ./box_tree { Bounds, BoxTree }
+import ./block_index { BlockIndex, are_closed }
 import ./level { Block }
 import ./shape { Shape }
-import ./space { Ideal }
-import ./trim { encloses }
 import ./twins { are_in_one_entity, are_twins }
 
 // A position is a block's place in the whole level's list.
@@ -122,20 +120,23 @@ pub fn decide(shapes: [Shape]) -> List<Fate> {
     if first != at { has_copy[first] = true }
   }
 
+  // The blocks that may have another inside them are the closed ones that aren't copies.
+  is_host = List.filled_by(shapes.size, at => firsts[at] == at and shapes[at].kind is :closed)
+  hosts = BlockIndex(shapes, is_host)
+
   // A block is only dropped in favor of an anchor, and an anchor always stays. So blocks can't take
   // each other out, as they could in a chain or a cycle.
-  is_host = List.filled_by(shapes.size, at => firsts[at] == at and shapes[at].kind is :closed)
-  hosts = Hosts(shapes, is_host)
   is_anchor = parallel.filled_by(shapes.size, at => {
-    is_host[at] and hosts.find(at, is_host, :same_stuff) is none
+    is_host[at] and find_host(hosts, at, is_host, :same_stuff) is none
   })
 
   prove are_anchors(shapes, is_host, is_anchor)
   fates = parallel.filled_by(shapes.size, at => {
     if not shapes[at].kind.has_volume() { return Fate.no_volume }
     if firsts[at] != at { return :copy_of(firsts[at]) }
-    if is_anchor[at] or has_copy[at] { return hosts.staying(at, is_anchor) }
-    host = hosts.find(at, is_anchor, :same_stuff) else return hosts.staying(at, is_anchor)
+    if is_anchor[at] or has_copy[at] { return staying_fate(hosts, at, is_anchor) }
+    host =
+      find_host(hosts, at, is_anchor, :same_stuff) else return staying_fate(hosts, at, is_anchor)
     :buried_in(host)
   })
 
@@ -174,42 +175,7 @@ pub fn is_same_stuff(inner: Shape, outer: Shape) -> Bool {
     and outer.needed.all(face => face.material == sample.material)
 }
 
-// The blocks that may have another inside them: the closed ones that aren't copies. An open-ended
-// block is going to be repaired, so nothing may rely on its being there.
-type Hosts { shapes: [Shape], boxes: List<Bounds?>, tree: BoxTree }
-  claim @boxes.size == @shapes.size
-  claim every at, box in @boxes {
-    if box is some(bounds) {
-      @shapes[at].kind is :closed and bounds.fit(@shapes[at].outline.corners)
-    }
-  }
-  claim @tree.indexes(@boxes)
-
-spec fn Hosts.has(self, at: Int) -> Bool { 0 <= at < @boxes.size and @boxes[at] is not none }
-
 type Wanted = same_stuff | any_stuff
-
-spec fn are_closed(shapes: [Shape], among: [Bool]) -> Bool {
-  among.size == shapes.size and every at, shape in shapes { not among[at] or shape.kind is :closed }
-}
-
-fn Hosts.new(shapes: [Shape], is_host: [Bool]) -> Hosts {
-  proved require are_closed(shapes, is_host)
-  claim result.shapes == shapes
-  claim every at in 0..shapes.size { result.has(at) == is_host[at] }
-
-  prove every shape in shapes {
-    if shape.kind is :closed { shape.outline.corners.size > 0 }
-  } by {
-    closed_block_has_a_corner(shape)
-  }
-
-  boxes = List.filled_by(shapes.size, at => {
-    if is_host[at] { box_tree.bounds_of(shapes[at].outline.corners) } else { none }
-  })
-
-  Hosts { shapes, tree: BoxTree(boxes), boxes }
-}
 
 spec fn is_host_of(shapes: [Shape], host: Int, at: Int, wanted: Wanted) -> Bool {
   require 0 <= host < shapes.size, 0 <= at < shapes.size
@@ -226,54 +192,46 @@ spec fn has_host(shapes: [Shape], among: [Bool], at: Int, wanted: Wanted) -> Boo
 }
 
 // Returns another block, from `among`, that fills this one.
-fn Hosts.find(self, at: Size, among: [Bool], wanted: Wanted) -> Size? {
-  require at < @shapes.size, among.size == @shapes.size
-  proved require are_closed(@shapes, among)
+fn find_host(hosts: BlockIndex, at: Size, among: [Bool], wanted: Wanted) -> Size? {
+  require at < hosts.shapes.size, among.size == hosts.shapes.size
+  proved require are_closed(hosts.shapes, among)
   claim if result is some(host) {
-    host < among.size and among[host] and is_host_of(@shapes, host, at, wanted)
+    host < among.size and among[host] and is_host_of(hosts.shapes, host, at, wanted)
   }
 
-  claim if result is none and @has(at) {
+  claim if result is none and hosts.has(at) {
     every host in 0..among.size {
-      if among[host] and @has(host) { not is_host_of(@shapes, host, at, wanted) }
+      if among[host] and hosts.has(host) { not is_host_of(hosts.shapes, host, at, wanted) }
     }
   }
 
-  bounds = try @boxes[at]
-  candidates = @tree.around(bounds)
-  prove every host, box in @boxes {
-    if box is not none and is_buried_in(@shapes[at], @shapes[host]) { candidates.has(host) }
-  } by {
-    if box is some(outer) {
-      buried_block_has_smaller_bounds(@shapes[at], bounds, @shapes[host], outer)
-    }
-  }
-
+  (shapes, candidates) = (hosts.shapes, hosts.around(at))
   for i, other in candidates {
     invariant every done in candidates[..i] {
-      done < among.size and not (among[done] and is_host_of(@shapes, done, at, wanted))
+      done < among.size and not (among[done] and is_host_of(shapes, done, at, wanted))
     }
 
     if other == at or not among[other] { continue }
-    if wanted is :same_stuff and not is_same_stuff(@shapes[at], @shapes[other]) { continue }
-    if @shapes[other].fills(@shapes[at]) { return other }
+    if wanted is :same_stuff and not is_same_stuff(shapes[at], shapes[other]) { continue }
+    if shapes[other].fills(shapes[at]) { return other }
   }
 
   none
 }
 
-fn Hosts.staying(self, at: Size, among: [Bool]) -> Fate {
-  proved require at < @shapes.size and are_closed(@shapes, among)
+// A block that stays is told which block from `among` it's inside, if any.
+fn staying_fate(hosts: BlockIndex, at: Size, among: [Bool]) -> Fate {
+  proved require at < hosts.shapes.size and are_closed(hosts.shapes, among)
   claim result.stays()
   claim if result is :kept_inside(host) {
-    host < among.size and among[host] and is_host_of(@shapes, host, at, :any_stuff)
+    host < among.size and among[host] and is_host_of(hosts.shapes, host, at, :any_stuff)
   }
 
-  claim if result is :kept and @has(at) {
+  claim if result is :kept and hosts.has(at) {
     every host in 0..among.size {
-      if among[host] and @has(host) { not is_host_of(@shapes, host, at, :any_stuff) }
+      if among[host] and hosts.has(host) { not is_host_of(hosts.shapes, host, at, :any_stuff) }
     }
   }
 
-  if @find(at, among, :any_stuff) is some(host) { :kept_inside(host) } else { :kept }
+  if find_host(hosts, at, among, :any_stuff) is some(host) { :kept_inside(host) } else { :kept }
 }

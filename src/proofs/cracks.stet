@@ -1,11 +1,8 @@
-// Why no crack is lost, either by the bounding boxes or by looking only for narrower gaps.
+// Why no crack is lost by looking only at the blocks in reach, or only for narrower gaps.
 part of cracks
 
-import ../box_tree { past }
+import ../block_index { are_within }
 import ../distance { Distance, Square, between, squares_are_ordered }
-import ../fate
-import ../level { planes_of }
-import ../search { is_inside }
 
 spec fn is_drawn_from(cracks: [Crack], by_block: [List<Crack>]) -> Bool {
   every crack in cracks {
@@ -21,26 +18,6 @@ spec fn stands_for(cracks: [Crack], found: [Crack]) -> Bool {
 
 spec fn stands_for_all(cracks: [Crack], by_block: [List<Crack>]) -> Bool {
   every found in by_block { stands_for(cracks, found) }
-}
-
-spec fn are_boxes_of(boxes: [Bounds?], entry: Entry) -> Bool {
-  boxes.size == entry.shapes.size and every at, shape in entry.shapes {
-    if is_in_play(entry, at) {
-      boxes[at] is some(bounds) and bounds.fit(shape.outline.corners)
-    }
-  }
-}
-
-spec fn are_within(point: Ideal, near: Ideal, reach: Int) -> Bool {
-  not Square { top: reach * reach, bottom: 1 }.is_below(between(point, near))
-}
-
-spec fn is_in_reach(block: Shape, point: Ideal, reach: Int) -> Bool {
-  opaque
-
-  any near: Ideal {
-    near.w > 0 and is_inside(near, planes_of(block.needed)) and are_within(point, near, reach)
-  }
 }
 
 proof fn flaw_is_in_reach(
@@ -65,48 +42,6 @@ proof fn flaw_is_in_reach(
       }
     } by {
       squares_are_ordered(far, gap.square(), between(point, near))
-    }
-  }
-}
-
-proof fn each_axis_is_within(point: Ideal, near: Ideal, reach: Int, axis: Int, mark: Int) {
-  require point.w > 0, near.w > 0, reach >= 0, are_within(point, near, reach)
-  claim if past(near, axis, mark) >= 0 {
-    past(point, axis, mark - reach) >= 0
-  } else {
-    past(point, axis, mark + reach) < 0
-  }
-
-  step = past(near, axis, 0) * point.w - past(point, axis, 0) * near.w
-  most = reach * point.w * near.w
-  prove step * step <= between(point, near).top
-  smaller_square_has_smaller_root(step, most)
-  prove past(point, axis, mark - reach) * near.w == past(near, axis, mark) * point.w - step + most
-}
-
-proof fn smaller_square_has_smaller_root(root: Int, most: Int) {
-  require most >= 0, root * root <= most * most
-  claim -most <= root <= most
-}
-
-proof fn box_comes_near(block: Shape, bounds: Bounds, point: Ideal, reach: Int) {
-  require block.kind is :closed, bounds.fit(block.outline.corners)
-  require point.w > 0, reach >= 0, is_in_reach(block, point, reach)
-  claim bounds.comes_near(point, reach)
-
-  prove every near: Ideal {
-    if near.w > 0 and is_inside(near, planes_of(block.needed)) and are_within(point, near, reach) {
-      bounds.comes_near(point, reach)
-    }
-  } by {
-    prove every axis in 0..3 {
-      past(point, axis, bounds.low[axis].value() - reach) >= 0
-        and past(point, axis, bounds.high[axis].value() + 1 + reach) < 0
-    } by {
-      (low, high) = (bounds.low[axis].value(), bounds.high[axis].value())
-      fate.point_is_within_extremes(block, near, axis, low, high)
-      each_axis_is_within(point, near, reach, axis, low)
-      each_axis_is_within(point, near, reach, axis, high + 1)
     }
   }
 }
