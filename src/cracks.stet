@@ -114,6 +114,8 @@ fn first_at_each_point(by_block: [List<Crack>]) -> List<Crack> {
   cracks
 }
 
+// The report's order, which puts the widest gap first, since that's the worst. Choosing one
+// corner's crack goes the other way, as `is_chosen_over` does.
 fn is_listed_before(crack: Crack, later: Crack) -> Bool {
   match (crack.flaw, later.flaw) {
     (:gap(_), :seam) => true
@@ -203,6 +205,11 @@ fn Scene.hides(self, other: Size, block: Size, corner: Point) -> Bool {
     and neighbor.surrounds(corner)
 }
 
+// Up to this many thousandths, a width isn't halved for a first try. Boxes and reaches are in whole
+// units, so a narrower search would meet nearly the same blocks, and one that finds no gap is
+// wasted. This only affects the speed, which test/rocks.py times.
+const widest_single_search = 2000
+
 fn Scene.crack_at(self, block: Size, corner: Point, grid: Grid, width: Width) -> Crack? {
   require corner.w.sign() > 0
   claim if result is some(crack) {
@@ -212,7 +219,7 @@ fn Scene.crack_at(self, block: Size, corner: Point, grid: Grid, width: Width) ->
   }
 
   // A large width can take in a hundred small rocks, but a gap that's close by rules them all out.
-  if width.thousandths > 2000 {
+  if width.thousandths > widest_single_search {
     half = Width { thousandths: width.thousandths / 2 }
     close_by = @crack_at(block, corner, grid, half)
     if close_by is some(crack) and crack.flaw is :gap(_) {
@@ -284,7 +291,8 @@ fn Scene.best_among(
   best
 }
 
-// A corner's crack is its narrowest gap, or else a seam. A tie goes to the first other block.
+// A corner's crack is its narrowest gap, which is to the nearest block that it misses, or else a
+// seam. A tie goes to the first other block.
 fn Crack.is_chosen_over(self, rival: Crack) -> Bool {
   claim result == @outranks(rival)
 
