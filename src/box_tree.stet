@@ -1,4 +1,5 @@
-// Finds the bounding boxes that are around a given one, without trying every box in the level.
+// Finds the bounding boxes that are around a given one, or near a given point, without trying every
+// box in the level.
 import ./space { Ideal, Point }
 import ./whole { Whole }
 

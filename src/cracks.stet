@@ -8,7 +8,7 @@ import ./flaw { Flaw, Neighbor, is_strictly_inside, makes_flaw }
 import ./outline
 import ./shape { Grid, Shape, is_grid_point }
 import ./space { Ideal, Point }
-import ./twins { are_in_one_entity }
+import ./twins { have_one_owner }
 import ./width { Width }
 
 // `block` has the corner, which misses or rests on `other`. Both are positions in the whole level.
@@ -25,7 +25,7 @@ spec fn is_hidden_by(entry: Entry, other: Int, block: Int, corner: Point) -> Boo
   require 0 <= block < entry.shapes.size
 
   is_in_play(entry, other)
-    and are_in_one_entity(entry.shapes[block].block, entry.shapes[other].block)
+    and have_one_owner(entry.shapes[block].block, entry.shapes[other].block)
     and is_strictly_inside(corner.ideal(), entry.shapes[other])
 }
 

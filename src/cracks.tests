@@ -44,7 +44,7 @@ test "a corner that only two blocks together cover isn't hidden" {
   expect listed(entity_text([ramp_lines(), ledge()] + halves)) == [missed_ledge]
 }
 
-test "a point that's hidden in one entity still makes a crack in another" {
+test "a point that's hidden for one owner still makes a crack for another" {
   text = entity_text([ramp_lines(), ledge(), pillar()]) + class_text("func_door", [ramp_lines()])
   expect listed(text) == ["0.334 at (64, 0, 64/3) from 3 to 1"]
 }

@@ -5,7 +5,7 @@ import parallel
 import ./block_index { BlockIndex, are_closed }
 import ./level { Block }
 import ./shape { Shape }
-import ./twins { are_in_one_entity, are_twins }
+import ./twins { have_one_owner, are_twins }
 
 // A position is a block's place in the whole level's list.
 pub type Fate =
@@ -22,11 +22,11 @@ pub spec fn is_buried_in(inner: Shape, outer: Shape) -> Bool {
   inner.kind is :closed and outer.kind is :closed and inner.is_within(outer)
 }
 
-// True if they're in one entity, and all the needed faces of both have one material.
+// True if they have one owner, and all the needed faces of both have one material.
 pub spec fn are_one_stuff(block: Shape, other: Shape) -> Bool {
   opaque
 
-  are_in_one_entity(block.block, other.block) and any sample in other.needed {
+  have_one_owner(block.block, other.block) and any sample in other.needed {
     (every face in block.needed { face.material == sample.material })
       and every face in other.needed { face.material == sample.material }
   }
@@ -52,12 +52,12 @@ pub spec fn is_deserved(shapes: [Shape], fates: [Fate], at: Int) -> Bool {
   }
 }
 
-// True if some block that stays, in the same entity, fills all of this one's space.
+// True if some block that stays, and has the same owner, fills all of this one's space.
 spec fn is_still_filled(shapes: [Shape], fates: [Fate], shape: Shape) -> Bool {
   require fates.size == shapes.size
 
   any at, other in shapes {
-    fates[at].stays() and are_in_one_entity(shape.block, other.block) and shape.is_within(other)
+    fates[at].stays() and have_one_owner(shape.block, other.block) and shape.is_within(other)
   }
 }
 

@@ -31,7 +31,7 @@ test "blocks of several materials are compared face by face" {
   expect fates([crate(0), crate(1), crate(0)]) == [:kept_inside(1), :kept_inside(0), :copy_of(0)]
 }
 
-test "the same shape stays if it's of another material or entity" {
+test "the same shape stays if it's of another material or owner" {
   other = each(block_of(cube(0, 8), "water"), block_of(cube(0, 8), entity: 1))
   expect fates([block_of(cube(0, 8)), other]) == [:kept_inside(1), :kept_inside(0)]
 }
@@ -57,7 +57,7 @@ test "nested blocks all name the one that stays" {
     == [:buried_in(2), :buried_in(2), :kept]
 }
 
-test "a buried block stays if the other is of another material or entity" {
+test "a buried block stays if the other is of another material or owner" {
   outer = each(block_of(cube(0, 8), "water"), block_of(cube(0, 8), entity: 1), crate(5))
   expect fates([outer, block_of(cube(2, 6))]) == [:kept, :kept_inside(0)]
 }

@@ -1,6 +1,6 @@
 // Compares an off-grid corner with one other block, which it may just miss or barely rest on.
 import random
-import ./corners { is_same_point }
+import ./corner_facts { is_same_point }
 import ./distance { Distance, Square, distance_within, is_distance }
 import ./level { planes_of }
 import ./search { is_inside }

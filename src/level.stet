@@ -175,7 +175,8 @@ fn Reader.coordinate(edit self) -> Int {
   whole.to_int() else fail @error(:too_large)
 }
 
-// A name may have any character but a space, as "{fence" and "*water" do.
+// A name runs to the next blank, or else is in quotes, so it may be "{fence" or "*water". An
+// unquoted one can't start with `(` or `}`, which are taken for the next face or the block's end.
 fn Reader.material_name(edit self) -> List<u8> {
   line = @line
   first = @next_byte()

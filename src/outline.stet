@@ -4,7 +4,7 @@ part proofs/outline
 
 import random
 import ./convex
-import ./corners as geometry { has_edge_at, is_corner, is_on_both, is_same_point }
+import ./corner_facts { has_edge_at, is_corner, is_on_both, is_same_point }
 import ./search { is_inside }
 import ./solid
 import ./space { Ideal, Plane, Point, Vector }
@@ -35,9 +35,9 @@ pub fn outline_of(planes: [Plane]) -> Outline {
   edges = edges_of(planes)
   corners = corners_of(edges)
   prove every corner: Ideal {
-    if is_corner(planes, corner) { geometry.has_an_edge(planes, corner) }
+    if is_corner(planes, corner) { corner_facts.has_an_edge(planes, corner) }
   } by {
-    geometry.solid_has_edges(planes, corner)
+    corner_facts.solid_has_edges(planes, corner)
   }
 
   Outline { corners, faces: faces_of(edges, corners, planes.size) }

@@ -7,8 +7,9 @@ import ./level { Block, Face, Material, Owner }
 import ./shape { Shape }
 import ./space { Plane }
 
-// The world and its groups count as one entity, and every other entity stands alone.
-pub spec fn are_in_one_entity(block: Block, other: Block) -> Bool {
+// The world and its groups are one `Owner`, and every other entity is one by itself. Claims use
+// this and not `Block.owner`, so that they check it.
+pub spec fn have_one_owner(block: Block, other: Block) -> Bool {
   if block.is_in_world {
     other.is_in_world
   } else {
@@ -16,11 +17,11 @@ pub spec fn are_in_one_entity(block: Block, other: Block) -> Bool {
   }
 }
 
-// True if they're in one entity and have the same solid, with the same material on each side of it.
+// True if they have one owner and the same solid, with the same material on each side of it.
 pub spec fn are_twins(block: Shape, other: Shape) -> Bool {
   opaque
 
-  are_in_one_entity(block.block, other.block)
+  have_one_owner(block.block, other.block)
     and block.kind.has_volume()
     and other.kind.has_volume()
     and block.is_within(other)

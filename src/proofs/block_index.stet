@@ -2,25 +2,27 @@
 part of block_index
 
 import ../box_tree { past }
-import ../corners
+import ../corner_facts
 import ../solid
 import ../trim { encloses }
 
 // Some listed corner of a closed block is as far out as any given point of it.
 proof fn listed_corner_reaches(block: Shape, limit: Ideal, point: Ideal) {
   require block.kind is :closed, point.w > 0, encloses(block.block.faces, point)
-  claim any corner in block.outline.corners { corners.reaches_as_far(limit, point, corner.ideal()) }
+  claim any corner in block.outline.corners {
+    corner_facts.reaches_as_far(limit, point, corner.ideal())
+  }
 
   planes = level.planes_of(block.needed)
-  corners.corners_reach_furthest(planes, limit, point)
+  corner_facts.corners_reach_furthest(planes, limit, point)
   prove every found: Ideal {
     every corner in block.outline.corners {
-      if corners.is_same_point(corner.ideal(), found) {
+      if corner_facts.is_same_point(corner.ideal(), found) {
         space.same_sign(limit.dot(corner.ideal()), limit.dot(found))
       }
     }
   } by {
-    corners.same_point_has_same_sides(corner.ideal(), found, limit)
+    corner_facts.same_point_has_same_sides(corner.ideal(), found, limit)
   }
 }
 

@@ -191,7 +191,7 @@ proof fn cut_is_a_stop(
   if cut.w > 0 {
     prove inside.w > 0 or outside.w > 0
     way_to_is_a_direction(outside, inside)
-    geometry.direction_has_length(forward)
+    corner_facts.direction_has_length(forward)
     line_has_one_direction(
       left.ideal(),
       right.ideal(),
@@ -295,7 +295,7 @@ proof fn cut_leaves_no_edge(
       }
     }
   } by {
-    geometry.same_point_carries_over(end, a, b)
+    corner_facts.same_point_carries_over(end, a, b)
   }
 }
 
@@ -309,13 +309,13 @@ proof fn stop_is_a_corner(planes: [Plane], left: Plane, right: Plane, end: Ideal
       if plane.ideal().dot(end) == 0
           and plane.ideal().dot(forward_of(left, right)) != 0
           and way.w == 0
-          and geometry.runs_along(planes, end, way) {
+          and corner_facts.runs_along(planes, end, way) {
         way.is_zero()
       }
     }
   } by {
     line_has_one_direction(left.ideal(), right.ideal(), way, plane.ideal(), way)
-    if not way.is_zero() { geometry.direction_has_length(way) }
+    if not way.is_zero() { corner_facts.direction_has_length(way) }
   }
 }
 

@@ -72,7 +72,7 @@ pub proof fn twins_have_one_look(block: Shape, other: Shape) {
 }
 
 proof fn one_look_makes_twins(block: Shape, other: Shape) {
-  require are_in_one_entity(block.block, other.block)
+  require have_one_owner(block.block, other.block)
   require block.kind.has_volume(), other.kind.has_volume()
   require faces_match(block.needed, other.needed), faces_match(other.needed, block.needed)
   claim are_twins(block, other)

@@ -114,7 +114,7 @@ test "a duplicated group loses its blocks, but stays and is reported" with scena
   })
 }
 
-test "the world, its layers and its groups count as one entity" with scenarios {
+test "the world, its layers and its groups are one owner" with scenarios {
   with_tool(() => {
     named_last = braced([braced(crate()), key_line("classname", "func_group")])
     expect_printed(
