@@ -75,8 +75,6 @@ pub spec fn is_multiple(a: Ideal, b: Ideal) -> Bool {
   same_sign(a.w, b.w) and every other: Ideal { same_sign(other.dot(a), other.dot(b)) }
 }
 
-pub proof fn dot_commutes(a: Ideal, b: Ideal) { claim a.dot(b) == b.dot(a) }
-
 pub proof fn dot_of_blend(a: Ideal, s: Int, b: Ideal, t: Int, other: Ideal) {
   claim a.blend(s, b, t).dot(other) == s * a.dot(other) + t * b.dot(other)
   claim other.dot(a.blend(s, b, t)) == s * other.dot(a) + t * other.dot(b)

@@ -12,8 +12,6 @@ pub proof fn square_of_blend(a: Ideal, s: Int, b: Ideal, t: Int) {
     == s * s * a.inner(a) + 2 * s * t * a.inner(b) + t * t * b.inner(b)
 }
 
-pub proof fn square_is_not_negative(a: Ideal) { claim a.inner(a) >= 0 }
-
 spec fn is_normal_of(wall: Plane, normal: Vector) -> Bool {
   normal.ideal() == Ideal { ..wall.ideal(), w: 0 }
 }
