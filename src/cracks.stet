@@ -101,9 +101,8 @@ fn first_at_each_point(by_block: [List<Crack>]) -> List<Crack> {
       any crack in cracks { crack.corner == corner }
     }
 
-    for at, crack in found {
+    for crack in found {
       invariant is_drawn_from(cracks, by_block[..block + 1])
-      invariant stands_for_all(cracks, by_block[..block]) and stands_for(cracks, found[..at])
 
       if seen.has(crack.corner) { continue }
       seen.add(crack.corner)

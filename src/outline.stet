@@ -55,8 +55,6 @@ fn edges_of(planes: [Plane]) -> List<Edge> {
   var edges = List<Edge>()
   for left in 0..planes.size {
     for right in 0..left {
-      invariant every edge in edges { is_end(planes, edge.from) and is_end(planes, edge.to) }
-
       // No corner is missed on the edge of any pair that's done.
       invariant every done in 0..left {
         every other in 0..done { has_ends_of(edges, planes, planes[done], planes[other]) }

@@ -28,11 +28,11 @@ pub fn trim(faces: [Face]) -> Trimmed {
 
   var needed = copy faces, useless = List<Face>()
   for at in reverse 0..faces.size {
-    // The solid never changes, and a face that was needed still is once others have gone.
+    // The solid never changes.
     invariant every point: Ideal { encloses(needed, point) == encloses(faces, point) }
-    invariant every later in at..needed.size { is_needed(needed, later) }
 
     if is_useless(needed, at) {
+      // A face that was needed still is once this one has gone.
       proof removal_keeps_others_needed(needed, at)
       useless.insert(0, needed.remove(at))
     }

@@ -34,14 +34,11 @@ proof fn flaw_is_in_reach(
 
   if flaw is :gap(gap) {
     far = Square { top: reach * reach, bottom: 1 }
-    prove not far.is_below(width.square())
     squares_are_ordered(far, width.square(), gap.square())
     prove every near: Ideal {
       if near.w > 0 and not gap.square().is_below(between(point, near)) {
         are_within(point, near, reach)
       }
-    } by {
-      squares_are_ordered(far, gap.square(), between(point, near))
     }
   }
 }
@@ -68,7 +65,6 @@ proof fn best_gap_stays_best(entry: Entry, grid: Grid, narrow: Width, wide: Widt
   claim crack.is_best(entry, grid, wide)
 
   if crack.flaw is :gap(own) {
-    squares_are_ordered(wide.square(), narrow.square(), own.square())
     prove every rival: Crack {
       if rival.outranks(crack) { rival.flaw.is_within(narrow.square()) }
     }
