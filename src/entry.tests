@@ -42,9 +42,11 @@ test "the cleaned level reads back as just the blocks and faces that stay" (
   world: List<Sketch>,
   door: List<Sketch>,
   is_one_line: Bool,
+  are_lids_alike: Bool,
 ) {
   var text = [world, door].map(blocks => entity_text(blocks.map(block => block.lines()))).join("")
   if is_one_line { text = text.replace("\n", " ") }
+  if are_lids_alike { text = text.replace("lid1", "lid0").replace("lid2", "lid0") }
   entry = check(text)
   var expected = List<(Size, List<Text>)>()
   for at, shape in entry.shapes {
